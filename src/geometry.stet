@@ -26,6 +26,7 @@ fn Edge.separates(self, other: Edge) -> Bool {
 
 // A closed ring of edges, in either direction. It may touch itself.
 pub type Outline { pub readonly edges: List<Edge> }
+  claim every edge in @edges { edge.from != edge.to }
 
 pub table BadOutline | message: Str {
   no_area            | "the outline has no area"

@@ -1,0 +1,168 @@
+// Finds the cells that overlap an excluded strip. Any sliver counts, but touching doesn't.
+//
+// A strip overlaps a cell if its outline passes through the cell's inside. If it doesn't, the cell
+// is wholly in the strip or wholly out of it, and its centre says which.
+import ./geometry { Edge, Outline }
+import ./grid { Grid }
+
+type Position = Int where 0 <= it < grid.max_cells_across
+
+data Cell { west: Int, south: Int, east: Int, north: Int }
+
+fn cell_at(grid: Grid, column: Position, row: Position) -> Cell {
+  west = grid.west + column * grid.cell_size
+  south = grid.south + row * grid.cell_size
+  Cell { west, south, east: west + grid.cell_size, north: south + grid.cell_size }
+}
+
+// The rule, for one cell and every edge of one strip.
+pub spec fn overlaps(strip: Outline, grid: Grid, column: Position, row: Position) -> Bool {
+  covers(strip.edges, cell_at(grid, column, row))
+}
+
+spec fn covers(edges: [Edge], cell: Cell) -> Bool {
+  edges.any(edge => passes_through(edge, cell))
+    or edges.sum(edge => turns_around_centre(edge, cell)) != 0
+}
+
+// Returns, for each cell of the row, whether it overlaps any of the strips.
+pub fn blocked_cells(strips: [Outline], grid: Grid, row: Position) -> List<Bool> {
+  claim result.size == grid.columns
+  claim every column in 0..grid.columns {
+    result[column] == any strip in strips { overlaps(strip, grid, column, row) }
+  }
+
+  var blocked = List.filled(grid.columns, false)
+  for done, strip in strips {
+    invariant blocked.size == grid.columns
+    invariant every column in 0..grid.columns {
+      blocked[column] == any earlier in strips[..done] { overlaps(earlier, grid, column, row) }
+    }
+
+    block(edit blocked, strip, grid, row)
+  }
+
+  blocked
+}
+
+fn block(edit blocked: List<Bool>, strip: Outline, grid: Grid, row: Position) {
+  require blocked.size == grid.columns
+  claim blocked.size == grid.columns
+  claim every column in 0..grid.columns {
+    blocked[column] == ((old blocked)[column] or overlaps(strip, grid, column, row))
+  }
+
+  // Only the edges that reach into the row can matter, and most strips have none.
+  first = cell_at(grid, 0, row)
+  edges = strip.edges.filter(edge => reaches_row(edge, first))
+  prove every column in 0..grid.columns {
+    overlaps(strip, grid, column, row) == covers(edges, cell_at(grid, column, row))
+  } by {
+    far_edges_are_idle(strip.edges, first, cell_at(grid, column, row))
+  }
+
+  if edges.is_empty() { return }
+
+  for column in 0..grid.columns {
+    invariant blocked.size == grid.columns
+    invariant every i in 0..grid.columns {
+      blocked[i] == ((old blocked)[i] or (i < column and overlaps(strip, grid, i, row)))
+    }
+
+    cell = cell_at(grid, column, row)
+    if blocked[column] { continue }
+    blocked[column] = edges.any(edge => passes_through(edge, cell))
+      or edges.sum(edge => turns_around_centre(edge, cell)) != 0
+  }
+}
+
+fn reaches_row(edge: Edge, cell: Cell) -> Bool {
+  edge.north() > cell.south and edge.south() < cell.north
+}
+
+// Whether some part of the edge is strictly inside the cell.
+fn passes_through(edge: Edge, cell: Cell) -> Bool {
+  if not reaches_row(edge, cell) or edge.east() <= cell.west or edge.west() >= cell.east {
+    return false
+  }
+
+  a = edge.side_of(cell.west, cell.south)
+  b = edge.side_of(cell.east, cell.south)
+  c = edge.side_of(cell.east, cell.north)
+  d = edge.side_of(cell.west, cell.north)
+  (a > 0 or b > 0 or c > 0 or d > 0) and (a < 0 or b < 0 or c < 0 or d < 0)
+}
+
+// The edge's share of the winding number: 1 if it passes the cell's centre northward on the east,
+// -1 if it passes southward there, and otherwise 0. The centre may be on a half centimetre, so the
+// numbers here are doubled.
+fn turns_around_centre(edge: Edge, cell: Cell) -> Int {
+  y = cell.south + cell.north
+  if not (2 * edge.south() <= y < 2 * edge.north()) { return 0 }
+  side = edge.side_of(cell.west, cell.south) + edge.side_of(cell.east, cell.north)
+  if edge.from.y < edge.to.y {
+    if side > 0 { 1 } else { 0 }
+  } else {
+    if side < 0 { -1 } else { 0 }
+  }
+}
+
+proof fn far_edges_are_idle(edges: [Edge], first: Cell, cell: Cell) {
+  require first.south == cell.south, first.north == cell.north, cell.south < cell.north
+
+  spec near = edges.filter(edge => reaches_row(edge, first))
+  claim near.sum(edge => turns_around_centre(edge, cell))
+    == edges.sum(edge => turns_around_centre(edge, cell))
+  claim covers(near, cell) == covers(edges, cell)
+
+  if edges.size > 0 { far_edges_are_idle(edges[..edges.size - 1], first, cell) }
+}
+
+// Whether the point that's `step / steps` of the way along the edge is strictly inside the cell.
+spec fn is_inside(edge: Edge, step: Int, steps: Int, cell: Cell) -> Bool {
+  x = edge.from.x * steps + (edge.to.x - edge.from.x) * step
+  y = edge.from.y * steps + (edge.to.y - edge.from.y) * step
+  cell.west * steps < x < cell.east * steps and cell.south * steps < y < cell.north * steps
+}
+
+// The harm that must never happen: some point of a strip's outline, however fine the fraction that
+// names it, is inside a cell that doesn't count as overlapping.
+pub proof fn no_sliver_is_missed(
+  strip: Outline,
+  edge: Edge,
+  step: Int,
+  steps: Int,
+  grid: Grid,
+  column: Position,
+  row: Position,
+) {
+  require strip.edges.has(edge), 0 <= step <= steps
+  require is_inside(edge, step, steps, cell_at(grid, column, row))
+  claim overlaps(strip, grid, column, row)
+
+  point_inside_is_found(edge, step, steps, cell_at(grid, column, row))
+}
+
+proof fn point_inside_is_found(edge: Edge, step: Int, steps: Int, cell: Cell) {
+  require edge.from != edge.to, 0 <= step <= steps, is_inside(edge, step, steps, cell)
+  claim passes_through(edge, cell)
+
+  spec dx = edge.to.x - edge.from.x
+  spec dy = edge.to.y - edge.from.y
+  spec x = edge.from.x * steps + dx * step
+  spec y = edge.from.y * steps + dy * step
+  prove edge.west() * steps <= x <= edge.east() * steps
+  prove edge.south() * steps <= y <= edge.north() * steps
+  prove edge.east() > cell.west and edge.west() < cell.east
+  prove reaches_row(edge, cell)
+
+  // The point is on the edge's line, so each corner's side can be measured from the point.
+  spec west = cell.west * steps - x
+  spec east = cell.east * steps - x
+  spec south = cell.south * steps - y
+  spec north = cell.north * steps - y
+  prove edge.side_of(cell.west, cell.south) * steps == dx * south - dy * west
+  prove edge.side_of(cell.east, cell.south) * steps == dx * south - dy * east
+  prove edge.side_of(cell.east, cell.north) * steps == dx * north - dy * east
+  prove edge.side_of(cell.west, cell.north) * steps == dx * north - dy * west
+}
