@@ -53,8 +53,8 @@ test "a cell is blocked exactly if clipping the strip to it leaves some area" (
   area = Grid { west: -1, south: 1, cell_size, columns: 6, rows: 5 }
   for row in 0..area.rows {
     for column, is_blocked in blocked_cells([strip], area, row) {
-      shared = shapes.area_inside(strip, column * cell_size - 1, row * cell_size + 1, cell_size)
-      expect is_blocked == (shared > 1e-9)
+      cell = shapes.square(column * cell_size - 1, row * cell_size + 1, cell_size)
+      expect is_blocked == (shapes.ring_area(shapes.clip_to_convex(cell, strip)) > 1e-9)
     }
   }
 }

@@ -9,15 +9,15 @@ pub fn rectangle(west: Int, south: Int, east: Int, north: Int) -> Outline {
   outline([(west, south), (east, south), (east, north), (west, north)])
 }
 
-// A plain model of the area that an outline shares with a square. It cuts the outline along each
-// side of the square, and measures what's left by the shoelace formula.
-pub fn area_inside(shape: Outline, west: Int, south: Int, size: Int) -> F64 {
-  var ring = shape.edges.map(edge => (F64(edge.from.x - west), F64(edge.from.y - south)))
-  ring = clip(ring, p => p.0)
-  ring = clip(ring, p => p.1)
-  ring = clip(ring, p => F64(size) - p.0)
-  ring = clip(ring, p => F64(size) - p.1)
+// The rest is a plain model of areas, which cuts a ring of corners along straight lines.
+pub type Ring = List<(F64, F64)>
 
+pub fn square(west: Int, south: Int, size: Int) -> Ring {
+  rectangle(west, south, west + size, south + size).edges.map(e => (F64(e.from.x), F64(e.from.y)))
+}
+
+// This is the shoelace formula.
+pub fn ring_area(ring: Ring) -> F64 {
   var twice = 0.0
   for i, a in ring {
     b = ring[(i + 1) % ring.size]
@@ -27,8 +27,19 @@ pub fn area_inside(shape: Outline, west: Int, south: Int, size: Int) -> F64 {
   twice.abs() / 2.0
 }
 
+pub fn clip_to_convex(ring: Ring, shape: Outline) -> Ring {
+  turn = shape.edges.sum(e => e.from.x * e.to.y - e.to.x * e.from.y).sign()
+  var kept = copy ring
+  for edge in shape.edges {
+    (dx, dy) = (F64(turn * (edge.to.x - edge.from.x)), F64(turn * (edge.to.y - edge.from.y)))
+    kept = clip(kept, p => dx * (p.1 - F64(edge.from.y)) - dy * (p.0 - F64(edge.from.x)))
+  }
+
+  kept
+}
+
 // Keeps the part of the ring where `depth` isn't negative.
-fn clip(ring: [(F64, F64)], depth: fn((F64, F64)) -> F64) -> List<(F64, F64)> {
+fn clip(ring: Ring, depth: fn((F64, F64)) -> F64) -> Ring {
   var kept = List<(F64, F64)>()
   for i, a in ring {
     b = ring[(i + 1) % ring.size]

@@ -1,0 +1,177 @@
+// Works out what the adviser asked for in each cell: the mean of the zones' rates, weighted by
+// area. Ground outside every zone counts as zero, and where zones overlap, the later one wins.
+//
+// A sweep from the south cuts the field into bands, in which no edge begins, ends or crosses
+// another. In a band, each edge changes the rate of all that's east of it by a fixed amount, so a
+// cell's total is a sum of trapezoids. These areas are floats, and no safety rule depends on them.
+import ./geometry { Edge, Outline }
+import ./grid { Grid }
+
+pub type Rate = u16  // Whole kilograms per hectare.
+
+pub data Zone { outline: Outline, rate: Rate }
+
+// An edge of the zone with this index.
+data Border { edge: Edge, zone: Size }
+
+// The part of a border that's in a band. Its ends are in centimetres from the grid's west side.
+data Piece { bottom_x: F64, top_x: F64, zone: Size, is_northward: Bool }
+
+data Band { height: F64, pieces: List<Piece> }
+
+// Two pieces that are closer than this, in centimetres, differ only by the floats' rounding.
+const tolerance = 1e-4
+
+// Returns each row's rates, to the nearest whole number. The grid has to cover the zones.
+pub fn advised_rates(zones: [Zone], grid: Grid) -> List<List<Rate>> {
+  claim result.size == grid.rows
+  claim every row in result { row.size == grid.columns }
+
+  var sweep = Sweep(zones, grid), rows = List<List<Rate>>()
+  for row in 0..grid.rows {
+    var totals = RowTotals(grid)
+    row_top = grid.south + (row + 1) * grid.cell_size
+    while sweep.y < row_top {
+      each_untangled(sweep.next_band(row_top), band => totals.add_band(band, zones))
+    }
+
+    rows.push(totals.means(grid))
+  }
+
+  rows
+}
+
+// `ahead` has the borders that the sweep hasn't reached, with the nearest last.
+type Sweep { west: Int, y: Int, ahead: List<Border>, active: List<Border> = [] }
+
+fn Sweep.new(zones: [Zone], grid: Grid) -> Sweep {
+  var ahead = List<Border>()
+  for index, zone in zones {
+    for edge in zone.outline.edges {
+      if edge.from.y != edge.to.y { ahead.push(Border { edge, zone: index }) }
+    }
+  }
+
+  ahead.sort_by_int(border => -border.edge.south())
+  Sweep { west: grid.west, y: grid.south, ahead }
+}
+
+// Moves north to the next corner of any zone, or to the limit, and returns the band that it passed.
+fn Sweep.next_band(edit self, limit: Int) -> Band {
+  bottom = @y
+  @active.retain(border => border.edge.north() > bottom)
+  while @ahead.last() is some(border) and border.edge.south() <= bottom {
+    @active.push(border)
+    _ = @ahead.pop()
+  }
+
+  var top = limit
+  if @ahead.last() is some(border) { top = min(top, border.edge.south()) }
+  for border in @active { top = min(top, border.edge.north()) }
+  @y = top
+
+  pieces = @active.map(border => Piece {
+    bottom_x: x_at(border.edge, bottom, @west),
+    top_x: x_at(border.edge, top, @west),
+    zone: border.zone,
+    is_northward: border.edge.from.y < border.edge.to.y,
+  })
+
+  Band { height: F64(top - bottom), pieces }
+}
+
+fn x_at(edge: Edge, y: Int, west: Int) -> F64 {
+  share = F64(y - edge.from.y) / F64(edge.to.y - edge.from.y)
+  F64(edge.from.x - west) + share * F64(edge.to.x - edge.from.x)
+}
+
+// Cuts the band wherever two pieces cross, and visits each part with its pieces from west to east.
+fn each_untangled(take whole: Band, visit: fn(Band)) {
+  var pending: List<Band> = [whole]
+  loop {
+    var band = pending.pop() else return
+    band.pieces.sort_by(piece => piece.bottom_x + piece.top_x)
+    some(share) = find_crossing(band.pieces) else {
+      visit(band)
+      continue
+    }
+
+    pending.push(Band {
+      height: band.height * share,
+      pieces: band.pieces.map(piece => Piece { ..piece, top_x: piece.x_at(share) }),
+    })
+
+    pending.push(Band {
+      height: band.height * (1.0 - share),
+      pieces: band.pieces.map(piece => Piece { ..piece, bottom_x: piece.x_at(share) }),
+    })
+  }
+}
+
+// Returns how far up the band, from 0 to 1, two of the sorted pieces cross.
+fn find_crossing(pieces: [Piece]) -> F64? {
+  for i in 1..pieces.size {
+    bottom_gap = pieces[i].bottom_x - pieces[i - 1].bottom_x
+    top_gap = pieces[i].top_x - pieces[i - 1].top_x
+    if min(bottom_gap, top_gap) < -tolerance { return bottom_gap / (bottom_gap - top_gap) }
+  }
+
+  none
+}
+
+fn Piece.x_at(self, share: F64) -> F64 { @bottom_x + share * (@top_x - @bottom_x) }
+
+// The area that's east of the piece and west of x, for each centimetre of the band's height.
+fn Piece.area_up_to(self, x: F64) -> F64 {
+  (west, east) = (min(@bottom_x, @top_x), max(@bottom_x, @top_x))
+  if x <= west { return 0.0 }
+  if x >= east { x - (west + east) / 2.0 } else { (x - west) * (x - west) / (east - west) / 2.0 }
+}
+
+// Sums of rate times area. An amount in `own` belongs to that cell, and one in `onward` belongs to
+// each cell that's east of it.
+type RowTotals { cell_size: F64, own: List<F64>, onward: List<F64> }
+
+fn RowTotals.new(grid: Grid) -> RowTotals {
+  zeros = List.filled(grid.columns, 0.0)
+  RowTotals { cell_size: F64(grid.cell_size), own: zeros, onward: zeros }
+}
+
+fn RowTotals.add_band(edit self, band: Band, zones: [Zone]) {
+  // The zones that the walk is inside, each with how many times its outline winds around.
+  var windings = Map<Size, Int>(), rate = 0
+  for piece in band.pieces {
+    edit winding = windings.get_or_insert(piece.zone, 0)
+    winding += if piece.is_northward { 1 } else { -1 }
+    if winding == 0 { _ = windings.swap_remove(piece.zone) }
+
+    new_rate = if windings.keys().max() is some(latest) { Int(zones[latest].rate) } else { 0 }
+    if new_rate != rate { @add_east_of(piece, F64(new_rate - rate) * band.height) }
+    rate = new_rate
+  }
+}
+
+fn RowTotals.add_east_of(edit self, piece: Piece, weight: F64) {
+  first = @column_at(min(piece.bottom_x, piece.top_x))
+  last = @column_at(max(piece.bottom_x, piece.top_x))
+  for column in first..=last {
+    west = F64(column) * @cell_size
+    @own[column] += weight * (piece.area_up_to(west + @cell_size) - piece.area_up_to(west))
+  }
+
+  @onward[last] += weight * @cell_size
+}
+
+// A point on the grid's east side belongs to the last column.
+fn RowTotals.column_at(self, x: F64) -> Int { (x / @cell_size).to_int_clamped(0, @own.size - 1) }
+
+fn RowTotals.means(self, grid: Grid) -> List<Rate> {
+  var rates = List<Rate>(), from_west = 0.0
+  for column in 0..grid.columns {
+    mean = (@own[column] + from_west) / (@cell_size * @cell_size)
+    rates.push(Rate(mean.round().to_int() else panic("a mean of rates is a number")))
+    from_west += @onward[column]
+  }
+
+  rates
+}
