@@ -4,6 +4,9 @@ pub const max_coordinate = 2_000_000_000  // The file holds a coordinate in 32 b
 
 pub type Coordinate = Int where -max_coordinate <= it <= max_coordinate
 
+// A length as people write it. Its `units` are centimetres.
+pub type Metres = Decimal(2)
+
 // x grows to the east, and y to the north.
 pub data Point { x: Coordinate, y: Coordinate }
 
