@@ -1,0 +1,110 @@
+// Turns a plan into a rate map.
+import ./advice { Rate, Zone }
+import ./exclusion
+import ./geometry { Outline }
+import ./grid { Grid }
+import ./rate_map { Layer, Product, RateMap, max_products }
+import ./rate_table { Level, Limits, RateCount, RateStep }
+
+// One product to spread, and the zones that the adviser gave a rate for it.
+pub data Job { product: Product, rate_step: RateStep, zones: List<Zone> }
+
+// The grid has to cover every job's zones.
+pub data Plan { grid: Grid, rate_count: RateCount, strips: List<Outline>, jobs: List<Job> }
+  where 1 <= jobs.size <= max_products
+
+// What the farmer relies on, for every product.
+pub spec fn is_safe(map: RateMap, plan: Plan) -> Bool {
+  map.grid == plan.grid
+    and map.layers.size == plan.jobs.size
+    and every i in 0..plan.jobs.size { is_safe_layer(map.layers[i], plan.jobs[i], plan) }
+}
+
+spec fn is_safe_layer(layer: Layer, job: Job, plan: Plan) -> Bool {
+  layer.product == job.product
+    and layer.rates.size <= plan.rate_count
+    and has_shape(layer.rows, plan.grid)
+    and every row in 0..plan.grid.rows {
+      every column in 0..plan.grid.columns {
+        rate = layer.rates[layer.rows[row][column]]
+        is_excluded = any strip in plan.strips { exclusion.overlaps(strip, plan.grid, column, row) }
+        rate <= job.product.max_rate
+          and Int(rate) % job.rate_step == 0
+          and (rate == 0 or not is_excluded)
+      }
+    }
+}
+
+spec fn has_shape<T: Exact>(rows: [List<T>], grid: Grid) -> Bool {
+  rows.size == grid.rows and every row in rows { row.size == grid.columns }
+}
+
+pub fn make_map(plan: Plan) -> RateMap {
+  claim is_safe(result, plan)
+
+  blocked =
+    List.filled_by(plan.grid.rows, row => exclusion.blocked_cells(plan.strips, plan.grid, row))
+  RateMap { grid: plan.grid, layers: plan.jobs.map(job => make_layer(job, plan, blocked)) }
+}
+
+fn make_layer(job: Job, plan: Plan, blocked: [List<Bool>]) -> Layer {
+  proved require has_shape(blocked, plan.grid)
+  proved require every row in 0..plan.grid.rows {
+    every column in 0..plan.grid.columns {
+      blocked[row][column]
+        == any strip in plan.strips { exclusion.overlaps(strip, plan.grid, column, row) }
+    }
+  }
+
+  claim is_safe_layer(result, job, plan)
+
+  advised = advice.advised_rates(capped_zones(job), plan.grid)
+  limits = Limits { max_rate: job.product.max_rate, step: job.rate_step, count: plan.rate_count }
+  rates = rate_table.choose(count_demand(advised, blocked), limits)
+  Layer(job.product, rates, assign(advised, blocked, rates, plan.grid))
+}
+
+// Advice is capped before it's averaged, so that one zone's excess isn't spread on its neighbour.
+fn capped_zones(job: Job) -> List<Zone> {
+  job.zones.map(zone => Zone { ..zone, rate: min(zone.rate, job.product.max_rate) })
+}
+
+// Counts the cells that were advised each rate. Blocked cells have no say in the table.
+fn count_demand(advised: [List<Rate>], blocked: [List<Bool>]) -> List<Int> {
+  var demand = List.filled(Int(Rate.max_value()) + 1, 0)
+  for row, rates in advised {
+    for column, rate in rates {
+      if not blocked[row][column] { demand[rate] += 1 }
+    }
+  }
+
+  demand
+}
+
+fn assign(
+  advised: [List<Rate>],
+  blocked: [List<Bool>],
+  rates: [Rate],
+  grid: Grid,
+) -> List<List<Level>> {
+  require 1 <= rates.size <= rate_table.max_rates
+  proved require has_shape(advised, grid) and has_shape(blocked, grid)
+  claim has_shape(result, grid)
+  claim every row in 0..grid.rows {
+    every column in 0..grid.columns {
+      level = result[row][column]
+      level < rates.size
+        and if blocked[row][column] {
+          level == 0
+        } else {
+          rate_table.is_nearest(rates[level], rates, advised[row][column])
+        }
+    }
+  }
+
+  List.filled_by(grid.rows, row => {
+    List.filled_by(grid.columns, column => {
+      if blocked[row][column] { Level(0) } else { rate_table.nearest(rates, advised[row][column]) }
+    })
+  })
+}
