@@ -1,0 +1,86 @@
+import ./shapes { outline, rectangle }
+
+const sample: Str = embed "../test/small.json"
+
+fn refusal(from: Str, to: Str) -> Text {
+  _ = read(sample.replace(from, to)) catch e { return e.message }
+  "accepted"
+}
+
+test "a plan is read into centimetres, with each product's own zones" {
+  (hill, corner) = (rectangle(-100, 0, 900, 500), outline([(0, 0), (401, 0), (0, 600)]))
+  urea = Job {
+    product: Product { name: "urea", max_rate: 200, bag_kg: 600 },
+    rate_step: 10,
+    zones: [Zone { outline: hill, rate: 160 }, Zone { outline: corner, rate: 0 }],
+  }
+
+  potash = Job {
+    product: Product { name: "potash", max_rate: 90, bag_kg: 1 },
+    rate_step: 1,
+    zones: [Zone { outline: corner, rate: 60 }],
+  }
+
+  plan = Plan {
+    grid: Grid { west: -100, south: 0, cell_size: 250, columns: 4, rows: 3 },
+    rate_count: 4,
+    strips: [outline([(0, 100), (100, 100), (100, 200)])],
+    jobs: [urea, potash],
+  }
+
+  expect read(sample) == Reading { plan, warnings: [] }
+}
+
+test "advice above the maximum gets a warning" {
+  expect read(sample.replace("160", "200")).warnings == []
+  expect read(sample.replace("160", "201")).warnings
+    == [`zones[0] "hill": 201 kg/ha of urea is capped at 200`]
+}
+
+test "a strip that's beside the grid gets a warning" {
+  corners = each(
+    "[[-1, 1], [-2, 1], [-2, 2]]",
+    "[[9, 1], [10, 1], [10, 2]]",
+    "[[0, 0], [1, 0], [1, -2]]",
+    "[[0, 7.5], [1, 7.5], [1, 8]]",
+  )
+
+  expect read(sample.replace("[[0, 1], [1, 1], [1, 2]]", corners)).warnings
+    == [`excluded[0] "ditch": it's outside the grid, so it protects nothing`]
+}
+
+test "a mistake is refused, with its place" {
+  expect refusal(`"potash": 60`, `"potas": 60`) == `zones[1]: "potas" isn't among the products`
+  expect refusal(`"name": "potash"`, `"name": "urea"`) == `products: "urea" is listed twice`
+  expect refusal("[1, 2]", "[2, 1]") == `excluded[0] "ditch": the outline has no area`
+  expect refusal("[9, 0], [9, 5]", "[9, 5], [9, 0]")
+    == `zones[0] "hill": the outline crosses itself, so check the order of its corners`
+  expect refusal("4.01", "10239.01")
+    == "the zones are more than 4096 cells across, which is the most that the file holds"
+}
+
+test "a plan needs a product, a zone and a list of strips" {
+  start = `{"cell_size": 1, "rate_count": 2, "zones": [], "products": `
+  expect read(start + `[], "excluded": []}`) fails BadPlan {
+    message: "products: there have to be 1 to 255",
+  }
+
+  expect read(start + `[{"name": "N", "max_rate": 1}], "excluded": []}`) fails BadPlan {
+    message: "zones: there has to be at least one",
+  }
+
+  expect read(start + `[]}`) fails BadPlan { message: `"excluded": is needed` }
+}
+
+test "a value that's out of range, or a misspelled field, is refused" {
+  expect refusal("2.5", each("0", "655.36")) == `"cell_size": must be 0.01 to 655.35 metres`
+  expect refusal(`"rate_count": 4`, `"rate_count": 17`) == `"rate_count": must be 2 to 16`
+  expect refusal("160", "-1").ends_with("must be 0 to 65535")
+  expect refusal("160", "160.5").ends_with("must be a whole number")
+  expect refusal("4.01", "4.011").ends_with("must have at most 2 digits after the point")
+  expect refusal("4.01", "20000000.01").ends_with("must be within 20,000,000 metres of zero")
+  expect refusal("[0, 6]", "[0, 6, 1]").ends_with("has the wrong number of items")
+  expect refusal(`"urea": 0`, `"potash": 0`).ends_with("appears twice")
+  expect refusal(`"name": "urea"`, `"name": ""`).ends_with("with no control characters")
+  expect refusal("rate_step", "step").ends_with("Did you mean rate_step?")
+}
