@@ -75,3 +75,14 @@ test "overlapping triangles agree with plain clipping" (
     }
   }
 }
+
+test "a zone with bays agrees with plain clipping" (reaches: [shapes.Reach; 8], size: SmallSize) {
+  star = shapes.star(reaches)
+  area = Grid.covering([star], size) else panic("it's small")
+  for row, rates in advised_rates([Zone { outline: star, rate: 60_000 }], area) {
+    for column, rate in rates {
+      shared = shapes.area_in_square(star, area.west + column * size, area.south + row * size, size)
+      expect (60_000.0 * shared / F64(size * size) - F64(rate)).abs() < 0.500001
+    }
+  }
+}

@@ -58,3 +58,13 @@ test "a cell is blocked exactly if clipping the strip to it leaves some area" (
     }
   }
 }
+
+test "a strip with bays agrees with clipping too" (reaches: [shapes.Reach; 8], size: SmallSize) {
+  strip = shapes.star(reaches)
+  area = Grid { west: 0, south: 0, cell_size: size, columns: 20 / size, rows: 20 / size }
+  for row in 0..area.rows {
+    for column, is_blocked in blocked_cells([strip], area, row) {
+      expect is_blocked == (shapes.area_in_square(strip, column * size, row * size, size) > 1e-9)
+    }
+  }
+}

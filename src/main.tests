@@ -4,6 +4,8 @@ import server/scenarios {
   write_file,
 }
 
+import ./rate_table
+
 const wheat: Str = embed "../examples/wheat.json"
 const shown: Str = embed "../examples/wheat.txt"
 const small: Str = embed "../test/small.json"
@@ -84,4 +86,73 @@ test "two commands at once act as if one ran after the other" (
   second: Concurrent,
 ) with scenarios {
   with_tool(() => check_concurrent(first.arguments, second.arguments))
+}
+
+// The model has rectangles of whole metres, and looks at each square metre in turn.
+type Offset = Int where 0 <= it <= 11
+type Length = Int where 1 <= it <= 9
+type Step = Int where 1 <= it <= 25
+data Patch { x: Offset, y: Offset, width: Length, height: Length, rate: u8 }
+
+fn Patch.has(self, x: Int, y: Int) -> Bool { @x <= x < @x + @width and @y <= y < @y + @height }
+
+fn Patch.outline_json(self) -> Text {
+  (east, north) = (@x + @width, @y + @height)
+  `"outline": ` + "[[{@x}, {@y}], [{east}, {@y}], [{east}, {north}], [{@x}, {north}]]"
+}
+
+fn plan_json(zones: [Patch], strips: [Patch], max_rate: u8, step: Step, count: Int) -> Text {
+  zone_list = zones.map(zone => `{"rates": {"N": ` + "{zone.rate}}, {zone.outline_json()}}")
+  strip_list = strips.map(strip => "\{{strip.outline_json()}}")
+  """
+    \{"cell_size": 4, "rate_count": {count},
+     "products": [\{"name": "N", "max_rate": {max_rate}, "rate_step": {step}}],
+     "zones": [{zone_list.join(",")}], "excluded": [{strip_list.join(",")}]}
+    """
+}
+
+// Returns the advice for the 4 m cell with this south-west corner, or none if it's excluded.
+fn plain_advice(zones: [Patch], strips: [Patch], max_rate: u8, west: Int, south: Int) -> Int? {
+  var total = 0
+  for y in south..south + 4 {
+    for x in west..west + 4 {
+      if strips.any(strip => strip.has(x, y)) { return none }
+      if zones.last_where(zone => zone.has(x, y)) is some(top) { total += min(top.rate, max_rate) }
+    }
+  }
+
+  (total + 8) / 16
+}
+
+test "the saved map and the order match a plain model" (
+  first: Patch,
+  others: List<Patch>,
+  patches: List<Patch>,
+  max_rate: u8,
+  step: Step,
+  count: rate_table.RateCount,
+) with scenarios {
+  zones = [first][..] + others.first_items(5)
+  strips = patches.first_items(2)
+  west = zones.map(zone => Int(zone.x)).min() else panic("there's a zone")
+  south = zones.map(zone => Int(zone.y)).min() else panic("there's a zone")
+  with_tool(() => {
+    write_file("plan", plan_json(zones, strips, max_rate, step, count))
+    run = run_command("write plan map")
+    map = map_file.decode(read_file_bytes("map") else panic("{run.stderr}"))
+    layer = map.layers[0]
+    expect layer.rates.size <= count
+    expect layer.rates.all(rate => rate <= max_rate and Int(rate) % step == 0)
+
+    var rate_sum = 0
+    for row, levels in layer.rows {
+      for column, level in levels {
+        advised = plain_advice(zones, strips, max_rate, west + 4 * column, south + 4 * row) else 0
+        expect layer.rates[level] == layer.rates.min_by(rate => ((Int(rate) - advised).abs(), rate))
+        rate_sum += layer.rates[level]
+      }
+    }
+
+    expect run.stdout == "Order\n  N: {(rate_sum * 16).ceil_div(10_000)} kg\n"
+  })
 }

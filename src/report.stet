@@ -34,8 +34,8 @@ pub fn order(map: RateMap) -> Text {
 
 fn amount(layer: Layer, cell_size: CellSize) -> Text {
   (bags, bag_kg) = (layer.bags_to_order(cell_size), layer.product.bag_kg)
-  if bag_kg == 1 { return "{bags} kg" }
-  "{bags.with_noun("bag", "bags")} of {bag_kg} kg ({bags * bag_kg} kg)"
+  if bag_kg == 1 { return "{bags.with_commas()} kg" }
+  "{bags.with_noun("bag", "bags")} of {bag_kg} kg ({(bags * bag_kg).with_commas()} kg)"
 }
 
 fn describe(grid: Grid) -> Text {

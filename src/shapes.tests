@@ -52,3 +52,17 @@ fn clip(ring: Ring, depth: fn((F64, F64)) -> F64) -> Ring {
 
   kept
 }
+
+pub type Reach = Int where 1 <= it <= 9
+
+// A star around (10, 10), which reaches this far in each of eight directions. Most have bays.
+pub fn star(reaches: [Reach; 8]) -> Outline {
+  ways = [(1, 0), (1, 1), (0, 1), (-1, 1), (-1, 0), (-1, -1), (0, -1), (1, -1)]
+  outline(List.filled_by(8, i => (10 + ways[i].0 * reaches[i], 10 + ways[i].1 * reaches[i])))
+}
+
+// The area that any simple outline shares with a square.
+pub fn area_in_square(shape: Outline, west: Int, south: Int, size: Int) -> F64 {
+  ring = shape.edges.map(edge => (F64(edge.from.x), F64(edge.from.y)))
+  ring_area(clip_to_convex(ring, rectangle(west, south, west + size, south + size)))
+}
