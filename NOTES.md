@@ -17,3 +17,12 @@ SPEC.md is a short brief. These are the readings that were chosen where it would
 5. The order is worked out from the cells in the file, and rounded once. It's never short, and never a whole unit too much.
 6. The file reads back as the map that was made, and a damaged file is refused.
 7. A run that fails never leaves me half a file, and never overwrites my plan.
+
+## Other rules
+- A plan is refused if it has an unknown field, names a product twice, gives a rate for a product that isn't listed, or has no zone or no product.
+- An outline is refused if its corners are all on one line, or if two of its edges cross between their corners. It may touch itself, and then all the ground that it winds around is inside.
+- A coordinate has to be within 20,000 km of zero. A product's name is 1 to 255 bytes with no control characters, and a bag is 1 to 65,535 kg.
+- `write` warns, and goes on, if a zone's advice is above the maximum, or if a strip is wholly to one side of the grid.
+- Excluded cells have no say in the choice of the table. Of equally good tables, one with the fewest rates is chosen.
+- `write` replaces a map that's already there. It prints the order after it has saved the map.
+- The text map shows an excluded cell like any other that gets zero, since the file doesn't tell them apart.
