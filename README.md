@@ -69,7 +69,7 @@ Numbers are big-endian, and unsigned unless it says otherwise.
 - The number of bags covers the map's cells, and one bag fewer wouldn't.
 - A row's runs expand to the same row.
 
-**Checked on every run:** before `write` saves a file, it decodes the bytes, and stops unless they give exactly the planned map. It's proved that nothing is saved without that check, and that the map which the order is taken from is the decoded one.
+**Checked on every run:** before `write` saves a file, it decodes the bytes, and stops unless they give exactly the planned map. That's what carries the rules above over to the file, and the order is taken from the decoded map.
 
 **Only tested:**
 - Which cells lie within a strip, and each cell's advice, against plain polygon clipping. The advice uses floats.

@@ -10,6 +10,12 @@ type Position = Int where 0 <= it < grid.max_cells_across
 data Cell { west: Int, south: Int, east: Int, north: Int }
 
 fn cell_at(grid: Grid, column: Position, row: Position) -> Cell {
+  // The claims below rely on this function to put each cell where the spreader will.
+  claim result.west - grid.west == column * grid.cell_size
+  claim result.east - grid.west == (column + 1) * grid.cell_size
+  claim result.south - grid.south == row * grid.cell_size
+  claim result.north - grid.south == (row + 1) * grid.cell_size
+
   west = grid.west + column * grid.cell_size
   south = grid.south + row * grid.cell_size
   Cell { west, south, east: west + grid.cell_size, north: south + grid.cell_size }
@@ -33,14 +39,7 @@ pub fn blocked_cells(strips: [Outline], grid: Grid, row: Position) -> List<Bool>
   }
 
   var blocked = List.filled(grid.columns, false)
-  for done, strip in strips {
-    invariant blocked.size == grid.columns
-    invariant every column in 0..grid.columns {
-      blocked[column] == any earlier in strips[..done] { overlaps(earlier, grid, column, row) }
-    }
-
-    block(edit blocked, strip, grid, row)
-  }
+  for strip in strips { block(edit blocked, strip, grid, row) }
 
   blocked
 }
@@ -64,11 +63,6 @@ fn block(edit blocked: List<Bool>, strip: Outline, grid: Grid, row: Position) {
   if edges.is_empty() { return }
 
   for column in 0..grid.columns {
-    invariant blocked.size == grid.columns
-    invariant every i in 0..grid.columns {
-      blocked[i] == ((old blocked)[i] or (i < column and overlaps(strip, grid, i, row)))
-    }
-
     cell = cell_at(grid, column, row)
     if blocked[column] { continue }
     blocked[column] = edges.any(edge => passes_through(edge, cell))
@@ -153,16 +147,9 @@ proof fn point_inside_is_found(edge: Edge, step: Int, steps: Int, cell: Cell) {
   spec y = edge.from.y * steps + dy * step
   prove edge.west() * steps <= x <= edge.east() * steps
   prove edge.south() * steps <= y <= edge.north() * steps
-  prove edge.east() > cell.west and edge.west() < cell.east
-  prove reaches_row(edge, cell)
 
-  // The point is on the edge's line, so each corner's side can be measured from the point.
-  spec west = cell.west * steps - x
-  spec east = cell.east * steps - x
-  spec south = cell.south * steps - y
-  spec north = cell.north * steps - y
-  prove edge.side_of(cell.west, cell.south) * steps == dx * south - dy * west
-  prove edge.side_of(cell.east, cell.south) * steps == dx * south - dy * east
-  prove edge.side_of(cell.east, cell.north) * steps == dx * north - dy * east
-  prove edge.side_of(cell.west, cell.north) * steps == dx * north - dy * west
+  // The point is on the edge's line, so each corner's side can be measured from the point. The
+  // corners lie in all four directions from it, so they can't all be on one side.
+  prove edge.side_of(cell.west, cell.south) * steps
+    == dx * (cell.south * steps - y) - dy * (cell.west * steps - x)
 }

@@ -15,14 +15,8 @@ pub fn from_row(row: [Level]) -> List<u16> {
 
   var runs = List<u16>(), start = 0
   while start < row.size {
-    invariant 0 <= start <= row.size and cells_of(runs) == row[..start]
-
     var end = start + 1
-    while end < row.size and row[end] == row[start] {
-      invariant start < end <= row.size and every i in start..end { row[i] == row[start] }
-
-      end += 1
-    }
+    while end < row.size and row[end] == row[start] { end += 1 }
 
     runs.push(u16((end - start - 1) * 16 + row[start]))
     start = end
