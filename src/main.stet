@@ -42,7 +42,8 @@ fn write(plan_path: Path, map_path: Path) {
   }
 
   for warning in reading.warnings { io.print_error("ratemap: warning: {warning}") }
-  io.write_stdout(report.order(save_map(reading.plan, map_path)))
+  written = save_map(reading.plan, map_path)
+  io.with_stdout(print => print(report.order(written)))
 }
 
 // Returns the map as it reads back from the saved bytes, so the order counts just what was written.
@@ -66,7 +67,7 @@ fn show(path: Path) {
     fail Refusal { message: "{path.display()}: {damage.message}" }
   }
 
-  io.write_stdout(report.full(map))
+  io.with_stdout(print => print(report.full(map)))
 }
 
 fn run(command: Command) {

@@ -1,7 +1,7 @@
 // These tests run the real main on a simulated machine.
 import server/scenarios {
   CommandResult, check_all_or_nothing, check_concurrent, read_file, read_file_bytes, run_command,
-  write_file,
+  start_command, write_file,
 }
 
 import ./rate_table
@@ -65,6 +65,15 @@ test "a missing file or a wrong command line gives 2" with scenarios {
     expect run_command(each("show x", "write x map")) == failure(2, `"x": no such file or folder`)
     expect run_command("write small").exit_code == 2
     expect run_command("--help").stdout.contains("usage")
+  })
+}
+
+test "a reader that goes away ends the tool with 141" with scenarios {
+  with_tool(() => {
+    expect run_command("write small map").exit_code == 0
+    process = start_command("show map")
+    process.close_output()
+    expect process.wait_for_exit(1m) == 141
   })
 }
 
