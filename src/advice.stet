@@ -19,20 +19,22 @@ data Piece { bottom_x: F64, top_x: F64, zone: Size, is_northward: Bool }
 
 data Band { height: F64, pieces: List<Piece> }
 
-// Two pieces that are closer than this, in centimetres, differ only by the floats' rounding.
-const tolerance = 1e-4
+// Pieces that cross by less than this share of a cell aren't untangled. It's a thousand times the
+// floats' rounding in the widest grid, and far too little to move a mean of the highest rates by 1.
+const tolerance_in_cells = 1e-9
 
 // Returns each row's rates, to the nearest whole number. The grid has to cover the zones.
 pub fn advised_rates(zones: [Zone], grid: Grid) -> List<List<Rate>> {
   claim result.size == grid.rows
   claim every row in result { row.size == grid.columns }
 
+  tolerance = tolerance_in_cells * F64(grid.cell_size)
   var sweep = Sweep(zones, grid), rows = List<List<Rate>>()
   for row in 0..grid.rows {
     var totals = RowTotals(grid)
     row_top = grid.south + (row + 1) * grid.cell_size
     while sweep.y < row_top {
-      each_untangled(sweep.next_band(row_top), band => totals.add_band(band, zones))
+      each_untangled(sweep.next_band(row_top), tolerance, band => totals.add_band(band, zones))
     }
 
     rows.push(totals.means(grid))
@@ -86,12 +88,12 @@ fn x_at(edge: Edge, y: Int, west: Int) -> F64 {
 }
 
 // Cuts the band wherever two pieces cross, and visits each part with its pieces from west to east.
-fn each_untangled(take whole: Band, visit: fn(Band)) {
+fn each_untangled(take whole: Band, tolerance: F64, visit: fn(Band)) {
   var pending: List<Band> = [whole]
   loop {
     var band = pending.pop() else return
     band.pieces.sort_by(piece => piece.bottom_x + piece.top_x)
-    some(share) = find_crossing(band.pieces) else {
+    some(share) = find_crossing(band.pieces, tolerance) else {
       visit(band)
       continue
     }
@@ -109,7 +111,7 @@ fn each_untangled(take whole: Band, visit: fn(Band)) {
 }
 
 // Returns how far up the band, from 0 to 1, two of the sorted pieces cross.
-fn find_crossing(pieces: [Piece]) -> F64? {
+fn find_crossing(pieces: [Piece], tolerance: F64) -> F64? {
   for i in 1..pieces.size {
     bottom_gap = pieces[i].bottom_x - pieces[i - 1].bottom_x
     top_gap = pieces[i].top_x - pieces[i - 1].top_x

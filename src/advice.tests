@@ -39,6 +39,16 @@ test "zones that share a slanting border leave no seam, at the largest size and 
     == List.filled(3, List.filled(4096, Rate(65_535)))
 }
 
+test "edges may cross at a very fine angle, in the smallest cells at the highest rate" {
+  outlines = [outline([(0, 0), (168, 237), (0, 237)]), outline([(17, 24), (151, 213), (151, 24)])]
+  zones = outlines.map(shape => Zone { outline: shape, rate: 65_535 })
+  for row, rates in advice_for(outlines.map(shape => (shape, Rate(65_535))), 1) {
+    for column, rate in rates {
+      expect (plain_total(zones, shapes.square(column, row, 1)) - F64(rate)).abs() < 0.501
+    }
+  }
+}
+
 type Small = Int where 0 <= it <= 12
 type SmallSize = Int where 1 <= it <= 7
 data Triangle { xs: [Small; 3], ys: [Small; 3], rate: u8 }
