@@ -23,12 +23,19 @@ data Band { height: F64, pieces: List<Piece> }
 // floats' rounding in the widest grid, and far too little to move a mean of the highest rates by 1.
 const tolerance_in_cells = 1e-9
 
-// Returns each row's rates, to the nearest whole number. The grid has to cover the zones.
+// The floats' rounding can leave a mean of exactly a half a little short. It grows with the rates
+// and with the grid's width, and this is some ten times its size for each kg/ha and each column.
+const rounding_error = 1e-14
+
+// Returns each row's rates, to the nearest whole number, with a half rounded up. The grid has to
+// cover the zones.
 pub fn advised_rates(zones: [Zone], grid: Grid) -> List<List<Rate>> {
   claim result.size == grid.rows
   claim every row in result { row.size == grid.columns }
 
   tolerance = tolerance_in_cells * F64(grid.cell_size)
+  highest = zones.map(zone => zone.rate).max() else 0
+  slack = rounding_error * F64(highest) * F64(grid.columns)
   var sweep = Sweep(zones, grid), rows = List<List<Rate>>()
   for row in 0..grid.rows {
     var totals = RowTotals(grid)
@@ -37,7 +44,7 @@ pub fn advised_rates(zones: [Zone], grid: Grid) -> List<List<Rate>> {
       each_untangled(sweep.next_band(row_top), tolerance, band => totals.add_band(band, zones))
     }
 
-    rows.push(totals.means(grid))
+    rows.push(totals.means(grid, slack))
   }
 
   rows
@@ -167,11 +174,11 @@ fn RowTotals.add_east_of(edit self, piece: Piece, weight: F64) {
 // A point on the grid's east side belongs to the last column.
 fn RowTotals.column_at(self, x: F64) -> Int { (x / @cell_size).to_int_clamped(0, @own.size - 1) }
 
-fn RowTotals.means(self, grid: Grid) -> List<Rate> {
+fn RowTotals.means(self, grid: Grid, slack: F64) -> List<Rate> {
   var rates = List<Rate>(), from_west = 0.0
   for column in 0..grid.columns {
     mean = (@own[column] + from_west) / (@cell_size * @cell_size)
-    rates.push(Rate(mean.round().to_int() else panic("a mean of rates is a number")))
+    rates.push(Rate((mean + slack).round().to_int() else panic("a mean of rates is a number")))
     from_west += @onward[column]
   }
 

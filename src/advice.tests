@@ -49,6 +49,31 @@ test "edges may cross at a very fine angle, in the smallest cells at the highest
   }
 }
 
+test "a mean of exactly a half is rounded up, and one that's just short of it isn't" {
+  expect advice_for([(rectangle(0, 0, 50, 100), 125)]) == [[63]]
+
+  // Together, these are half a square centimetre short of half the largest cell.
+  parts = [rectangle(0, 0, 65_535, 32_767), rectangle(0, 0, 32_767, 32_768)]
+  expect advice_for(parts.map(part => (part, Rate(1))), 65_535) == [[0]]
+}
+
+type Column = Int where 0 <= it < grid.max_cells_across
+type Odd = Rate where it % 2 == 1
+
+test "a slanting border through a cell's centre gives a half, in any column and at any rate" (
+  column: Column,
+  size: grid.CellSize,
+  lean: u32,
+  rate: Odd,
+) {
+  // The border's ends are equally far from the centre, on opposite sides of it.
+  (width, twice_centre) = (grid.max_cells_across * size, (2 * column + 1) * size)
+  bottom = max(twice_centre - width, 0) + lean % (min(twice_centre, 2 * width - twice_centre) + 1)
+  zone = outline([(0, 0), (bottom, 0), (twice_centre - bottom, size), (0, size)])
+  expect advice_for([(rectangle(0, 0, width, size), 0), (zone, rate)], size)[0][column]
+    == (Int(rate) + 1) / 2
+}
+
 type Small = Int where 0 <= it <= 12
 type SmallSize = Int where 1 <= it <= 7
 data Triangle { xs: [Small; 3], ys: [Small; 3], rate: u8 }
@@ -82,6 +107,23 @@ test "overlapping triangles agree with plain clipping" (
     for column, rate in rates {
       cell = shapes.square(area.west + column * size, area.south + row * size, size)
       expect (plain_total(zones, cell) / F64(size * size) - F64(rate)).abs() < 0.500001
+    }
+  }
+}
+
+// In such small shapes, a mean that's within a billionth of a half is a half.
+fn plain_rounded(mean: F64) -> F64 { (mean + 0.5 + 1e-9).floor() }
+
+test "overlapping triangles at low rates round just as plain clipping does" (
+  triangles: List<Triangle>,
+  size: SmallSize,
+) {
+  zones = zones_of(triangles).map(zone => Zone { ..zone, rate: zone.rate / 200 })
+  area = Grid.covering(zones.map(zone => zone.outline), size) else return
+  for row, rates in advised_rates(zones, area) {
+    for column, rate in rates {
+      cell = shapes.square(area.west + column * size, area.south + row * size, size)
+      expect F64(rate) == plain_rounded(plain_total(zones, cell) / F64(size * size))
     }
   }
 }
