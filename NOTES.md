@@ -6,6 +6,7 @@ SPEC.md is a short brief. These are the readings that were chosen where it would
 - **What does a cell get when it overlaps several zones, or hangs over the field's edge?** The mean of their rates, weighted by area, with ground outside every zone counted as zero. So an edge cell gets less than its zone's rate, and a cell that only grazes the field doesn't spread a full dose beyond it.
 - **What if zones overlap each other?** The later one in the plan wins, so an island can be drawn on top of the zone around it.
 - **Does a cell that only touches a strip overlap it?** No. Sharing a side or a corner isn't an overlap, but any sliver is. No margin is added for drift, so that has to be drawn into the strip.
+- **What if an outline goes around some ground and then back again?** The plan is refused. It could mean that the ground is in or that it's out, and a wrong guess would fertilize a strip.
 - **What is a "whole unit", and which way is it rounded?** A bag of the product, or a kilogram if the plan gives no bag size. It's rounded up, so that the farmer doesn't run short.
 - **Is zero one of the spreader's handful of rates?** Yes, it always takes one place in the table.
 
@@ -20,7 +21,8 @@ SPEC.md is a short brief. These are the readings that were chosen where it would
 
 ## Other rules
 - A plan is refused if it has an unknown field, names a product twice, gives a rate for a product that isn't listed, or has no zone or no product.
-- An outline is refused if its corners are all on one line, or if two of its edges cross between their corners. It may touch itself, and then all the ground that it winds around is inside.
+- An outline is refused if it has no area, or if two of its edges cross between their corners. It may touch itself, and then all the ground that it winds around is inside. So a keyhole's hole is left out only if it's drawn the opposite way around.
+- An outline may go there and back along a line, to reach a hole or another part, or as a spike. It's refused if such a line closes a loop and has no inside ground on either hand.
 - A coordinate has to be within 20,000 km of zero. A product's name is 1 to 255 bytes with no control characters, and a bag is 1 to 65,535 kg.
 - `write` warns, and goes on, if a zone's advice is above the maximum, or if a strip is wholly to one side of the grid.
 - Excluded cells have no say in the choice of the table. Of equally good tables, one with the fewest rates is chosen.

@@ -39,7 +39,7 @@ A plan is JSON, like [examples/wheat.json](examples/wheat.json). Lengths are met
 | `zones` | Each has an `outline`, `rates` by product name, and perhaps a `name`. Where zones overlap, the last one that gives a rate for the product wins. |
 | `excluded` | Each has an `outline`, and perhaps a `name`. Write `[]` if there are none. |
 
-An outline is a list of `[east, north]` corners on flat ground, such as UTM, and not degrees. It mustn't cross itself. The grid starts at the zones' south-west corner, and is at most 4,096 cells each way.
+An outline is a list of `[east, north]` corners on flat ground, such as UTM, and not degrees. It mustn't cross itself, or go around some ground and then back again. The grid starts at the zones' south-west corner, and is at most 4,096 cells each way.
 
 A cell's advice is the mean of its zones' rates by area, to the nearest kg/ha, and a half is rounded up. (The areas are floats, so a mean that's short of a half by less than 0.00001 kg/ha may be rounded up too.) Each zone is first capped at `max_rate`, and ground outside the zones counts as zero. The table is the one that misplaces the least fertilizer, and each cell gets the rate in it that's nearest to its advice, or the lower of two. The order adds up the written cells exactly, and rounds up once.
 

@@ -87,18 +87,8 @@ fn passes_through(edge: Edge, cell: Cell) -> Bool {
   (a > 0 or b > 0 or c > 0 or d > 0) and (a < 0 or b < 0 or c < 0 or d < 0)
 }
 
-// The edge's share of the winding number: 1 if it passes the cell's centre northward on the east,
-// -1 if it passes southward there, and otherwise 0. The centre may be on a half centimetre, so the
-// numbers here are doubled.
 fn turns_around_centre(edge: Edge, cell: Cell) -> Int {
-  y = cell.south + cell.north
-  if not (2 * edge.south() <= y < 2 * edge.north()) { return 0 }
-  side = edge.side_of(cell.west, cell.south) + edge.side_of(cell.east, cell.north)
-  if edge.from.y < edge.to.y {
-    if side > 0 { 1 } else { 0 }
-  } else {
-    if side < 0 { -1 } else { 0 }
-  }
+  edge.turns_around_middle((cell.west, cell.south), (cell.east, cell.north))
 }
 
 proof fn far_edges_are_idle(edges: [Edge], first: Cell, cell: Cell) {

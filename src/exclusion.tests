@@ -41,6 +41,97 @@ test "strips that overlap each other don't cancel out" {
   expect picture([rectangle(0, 0, 300, 300), clockwise]) == ".... ###. ###. ###."
 }
 
+test "a keyhole's hole isn't in the strip, unless it's drawn the same way around" {
+  outer = [(0, 0), (400, 0), (400, 400), (0, 400), (0, 0)]
+  hole = [(100, 100), (100, 300), (300, 300), (300, 100), (100, 100)]
+  expect picture([outline(outer[..] + hole)]) == "#### #..# #..# ####"
+  expect picture([outline(outer[..] + hole.reversed())]) == "#### #### #### ####"
+}
+
+test "a strip that goes around twice, or each way around a part, protects it all" {
+  square = [(200, 200), (400, 200), (400, 400), (200, 400)]
+  expect picture([outline(square[..] + square)]) == "..## ..## .... ...."
+  clockwise = [(200, 200), (200, 0), (0, 0), (0, 200)]
+  expect picture([outline(square[..] + clockwise)]) == "..## ..## ##.. ##.."
+}
+
+// The model is a walk along the sides of the four by four cells, which goes east or west and then
+// north or south to reach each stop. It often goes over its own tracks.
+type Line = Int where 0 <= it <= 4
+type Stops = List<(Line, Line)> where it.size <= 12
+data Side { x: Int, y: Int, is_upright: Bool }  // It goes east or north from (x, y).
+
+fn walk(stops: Stops) -> List<(Int, Int)> {
+  var corners = List<(Int, Int)>()
+  for i, (x, y) in stops { corners.extend([(x, y), (stops[(i + 1) % stops.size].0, y)]) }
+  corners
+}
+
+// For each side that's drawn, how many more times it's drawn forward than back.
+fn sides_of(corners: [(Int, Int)]) -> Map<Side, Int> {
+  var sides = Map<Side, Int>()
+  for i, (x, y) in corners {
+    (to_x, to_y) = corners[(i + 1) % corners.size]
+    for at in min(x, to_x)..max(x, to_x) {
+      sides.get_or_insert(Side { x: at, y, is_upright: false }, 0) += (to_x - x).sign()
+    }
+
+    for at in min(y, to_y)..max(y, to_y) {
+      sides.get_or_insert(Side { x, y: at, is_upright: true }, 0) += (to_y - y).sign()
+    }
+  }
+
+  sides
+}
+
+// This looks south from the cell, where the code looks east.
+fn is_wound_around(sides: Map<Side, Int>, x: Int, y: Int) -> Bool {
+  List.filled_by(y + 1, at => sides.get(Side { x, y: at, is_upright: false }) else 0).sum() != 0
+}
+
+// The cells that can be reached from this one without crossing a side that's drawn.
+fn paddock(sides: Map<Side, Int>, start: (Int, Int)) -> Set<(Int, Int)> {
+  var reached = Set<(Int, Int)>(), pending: List<(Int, Int)> = [start]
+  while pending.pop() is some((x, y)) {
+    if not (-1 <= x <= 4 and -1 <= y <= 4) or reached.has((x, y)) { continue }
+    _ = reached.add((x, y))
+    for (dx, dy) in [(1, 0), (-1, 0), (0, 1), (0, -1)] {
+      side = Side { x: x + max(dx, 0), y: y + max(dy, 0), is_upright: dx != 0 }
+      if not sides.has(side) { pending.push((x + dx, y + dy)) }
+    }
+  }
+
+  reached
+}
+
+test "a strip that goes over its own edges protects what it winds around, or is refused" (
+  stops: Stops,
+) {
+  sides = sides_of(walk(stops))
+  is_undone = sides.any((side, _) => {
+    (x, y) = if side.is_upright { (side.x - 1, side.y) } else { (side.x, side.y - 1) }
+    not is_wound_around(sides, x, y)
+      and not is_wound_around(sides, side.x, side.y)
+      and not paddock(sides, (x, y)).has((side.x, side.y))
+  })
+
+  strip = outline(walk(stops).map(((x, y)) => (100 * x, 100 * y))) catch problem {
+    match problem {
+      :undoes_itself => expect is_undone
+      :no_area => expect not is_undone and sides.all((_, count) => count == 0)
+      :crosses_itself => {}  // geometry.tests has these.
+    }
+
+    return
+  }
+
+  expect not is_undone and picture([strip]).contains("#")
+  for row in 0..4 {
+    expect blocked_cells([strip], four_by_four, row)
+      == List.filled_by(4, column => is_wound_around(sides, column, row))
+  }
+}
+
 type Small = Int where -2 <= it <= 14
 type SmallSize = Int where 1 <= it <= 4
 

@@ -1,4 +1,5 @@
 // Points and outlines on flat ground. Lengths are whole centimetres, so every test here is exact.
+import graph { UnionFind }
 
 pub const max_coordinate = 2_000_000_000  // The file holds a coordinate in 32 bits.
 
@@ -22,6 +23,19 @@ pub fn Edge.side_of(self, x: Int, y: Int) -> i128 {
   i128(@to.x - @from.x) * (i128(y) - @from.y) - i128(@to.y - @from.y) * (i128(x) - @from.x)
 }
 
+// The edge's share of the winding number at the point that's halfway between two others: 1 if it
+// passes northward on the east, -1 if it passes southward there, and otherwise 0. That point may be
+// on a half centimetre, so the numbers here are doubled.
+pub fn Edge.turns_around_middle(self, a: (Int, Int), b: (Int, Int)) -> Int {
+  if not (2 * @south() <= i128(a.1) + b.1 < 2 * @north()) { return 0 }
+  side = @side_of(a.0, a.1) + @side_of(b.0, b.1)
+  if @from.y < @to.y {
+    if side > 0 { 1 } else { 0 }
+  } else {
+    if side < 0 { -1 } else { 0 }
+  }
+}
+
 // Whether the other edge has an end on each side of this one's line.
 fn Edge.separates(self, other: Edge) -> Bool {
   @side_of(other.from.x, other.from.y).sign() * @side_of(other.to.x, other.to.y).sign() < 0
@@ -34,6 +48,7 @@ pub type Outline { pub readonly edges: List<Edge> }
 pub table BadOutline | message: Str {
   no_area            | "the outline has no area"
   crosses_itself     | "the outline crosses itself, so check the order of its corners"
+  undoes_itself      | "the outline goes around some ground and back again, which leaves that ground out"
 }
 
 // Joins each corner to the next, and the last to the first. Repeats of a corner are ignored.
@@ -44,11 +59,12 @@ pub fn Outline.new(corners: [Point]) -> Outline {
     if from != to { edges.push(Edge { from, to }) }
   }
 
-  first = edges.first() else fail BadOutline.no_area
-  if corners.all(corner => first.side_of(corner.x, corner.y) == 0) { fail BadOutline.no_area }
-
   // Two corners in the wrong order make a bow tie, which would leave half of a strip unprotected.
   if has_crossing(edges) { fail BadOutline.crosses_itself }
+
+  passes = count_passes(edges)
+  if has_undone_loop(edges, passes) { fail BadOutline.undoes_itself }
+  if passes.all((_, count) => count == 0) { fail BadOutline.no_area }
   Outline { edges }
 }
 
@@ -59,6 +75,51 @@ fn has_crossing(edges: [Edge]) -> Bool {
       if other.south() >= edge.north() { break }
       if edge.separates(other) and other.separates(edge) { return true }
     }
+  }
+
+  false
+}
+
+// Cuts the edges at every corner that lies on them. Returns each piece, from its southern or else
+// its western end, with how many more times the outline goes along it that way than back.
+fn count_passes(edges: [Edge]) -> Map<Edge, Int> {
+  var corners = edges.map(edge => edge.from), passes = Map<Edge, Int>()
+  corners.sort_by(corner => corner.order())
+  corners.dedup()
+  for edge in edges {
+    (start, end) = (edge.from.order(), edge.to.order())
+    first = corners.partition_point(corner => corner.order() < min(start, end))
+    after = corners.partition_point(corner => corner.order() <= max(start, end))
+    stops = corners[first..after].filter(corner => edge.side_of(corner.x, corner.y) == 0)
+    for i in 1..stops.size {
+      piece = Edge { from: stops[i - 1], to: stops[i] }
+      passes.get_or_insert(piece, 0) += if start < end { 1 } else { -1 }
+    }
+  }
+
+  passes
+}
+
+fn Point.order(self) -> (Coordinate, Coordinate) { (@y, @x) }
+
+// A piece that's drawn there and back bounds nothing. That's harmless if it leads to a hole, to
+// another part or to nowhere. But if it closes a loop, with nothing inside on either hand, then
+// ground that looks fenced in wouldn't count.
+fn has_undone_loop(edges: [Edge], passes: Map<Edge, Int>) -> Bool {
+  retraced = passes.filter_map((piece, count) => if count == 0 { piece } else { none })
+  if retraced.is_empty() { return false }
+
+  numbers = Map.of_pairs(List.filled_by(edges.size, i => (edges[i].from, Size(i))))
+  var joined = UnionFind.new()
+  for piece, count in passes {
+    if count != 0 { _ = joined.union(numbers[piece.from], numbers[piece.to]) }
+  }
+
+  for piece in retraced {
+    from = (Int(piece.from.x), Int(piece.from.y))
+    to = (Int(piece.to.x), Int(piece.to.y))
+    if edges.sum(edge => edge.turns_around_middle(from, to)) != 0 { continue }
+    if not joined.union(numbers[piece.from], numbers[piece.to]) { return true }
   }
 
   false

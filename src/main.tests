@@ -42,6 +42,22 @@ test "a plan that's refused leaves the old map alone" with scenarios {
   })
 }
 
+test "a strip that goes around and back again is refused" with scenarios {
+  with_tool(() => {
+    write_file(
+      "plan",
+      """
+        \{"cell_size": 10, "rate_count": 2, "products": [\{"name": "N", "max_rate": 100}],
+         "zones": [\{"rates": \{"N": 100}, "outline": [[0,0],[40,0],[40,20],[0,20]]}],
+         "excluded": [\{"outline": [[0,0],[40,0],[40,20],[0,20],[0,0],[0,20],[40,20],[40,0]]}]}
+        """,
+    )
+    reason = "the outline goes around some ground and back again, which leaves that ground out"
+    expect run_command("write plan map") == failure(1, "plan: excluded[0]: {reason}")
+    expect read_file("map") is none
+  })
+}
+
 test "the plan is never overwritten" with scenarios {
   with_tool(() => {
     expect run_command("write small ./small") == failure(2, "the map would overwrite the plan")
