@@ -2,7 +2,9 @@
 //
 // A strip overlaps a cell if its outline passes through the cell's inside. If it doesn't, the cell
 // is wholly in the strip or wholly out of it, and its centre says which.
-import ./geometry { Edge, Outline }
+part proofs/exclusion
+
+import ./geometry { Edge, Outline, Point }
 import ./grid { Grid }
 
 type Position = Int where 0 <= it < grid.max_cells_across
@@ -142,4 +144,70 @@ proof fn point_inside_is_found(edge: Edge, step: Int, steps: Int, cell: Cell) {
   // corners lie in all four directions from it, so they can't all be on one side.
   prove edge.side_of(cell.west, cell.south) * steps
     == dx * (cell.south * steps - y) - dy * (cell.west * steps - x)
+}
+
+// The point (x / scale, y / scale), which may be on any fraction of a centimetre.
+pub spec data Spot { x: Int, y: Int, scale: Int }
+
+spec fn is_in_cell(spot: Spot, cell: Cell) -> Bool {
+  spot.scale > 0
+    and cell.west * spot.scale < spot.x < cell.east * spot.scale
+    and cell.south * spot.scale < spot.y < cell.north * spot.scale
+}
+
+// A spot is in a strip if the outline winds around it. This shares nothing with the code.
+pub spec fn is_in_strip(spot: Spot, strip: Outline) -> Bool {
+  strip.edges.sum(edge => crossing(edge, spot)) != 0
+}
+
+// How an edge crosses the ray that goes east from the spot: 1 for northward, and -1 for southward.
+spec fn crossing(edge: Edge, spot: Spot) -> Int {
+  (from_x, from_y) = (edge.from.x * spot.scale - spot.x, edge.from.y * spot.scale - spot.y)
+  (to_x, to_y) = (edge.to.x * spot.scale - spot.x, edge.to.y * spot.scale - spot.y)
+  if from_y <= 0 < to_y and from_x * to_y > to_x * from_y { return 1 }
+  if to_y <= 0 < from_y and from_x * to_y < to_x * from_y { return -1 }
+  0
+}
+
+// The other harm: some spot is both in a strip and in a cell that doesn't count as overlapping.
+pub proof fn no_ground_is_missed(
+  strip: Outline,
+  spot: Spot,
+  grid: Grid,
+  column: Position,
+  row: Position,
+) {
+  require is_in_strip(spot, strip), is_in_cell(spot, cell_at(grid, column, row))
+  claim overlaps(strip, grid, column, row)
+
+  spec cell = cell_at(grid, column, row)
+  if not strip.edges.any(edge => passes_through(edge, cell)) {
+    winding_is_like_centre(strip.edges, spot, cell)
+  }
+}
+
+// A check on `is_in_strip` itself: a rectangle holds all that's between its sides.
+pub proof fn rectangle_holds_its_ground(strip: Outline, a: Point, c: Point, spot: Spot) {
+  spec b = Point { x: c.x, y: a.y }
+  spec d = Point { x: a.x, y: c.y }
+
+  require strip.edges.size == 4
+  require strip.edges[0].from == a, strip.edges[1].from == b
+  require strip.edges[2].from == c, strip.edges[3].from == d
+  require spot.scale > 0
+  require min(a.x, c.x) * spot.scale < spot.x < max(a.x, c.x) * spot.scale
+  require min(a.y, c.y) * spot.scale < spot.y < max(a.y, c.y) * spot.scale
+
+  claim is_in_strip(spot, strip)
+
+  spec edges = strip.edges
+  prove edges == [edges[0], edges[1], edges[2], edges[3]]
+  prove edges[0].to == b and edges[1].to == c and edges[2].to == d and edges[3].to == a
+  prove crossing(edges[0], spot) == 0 and crossing(edges[2], spot) == 0
+  upright_crossing(edges[1], spot)
+  upright_crossing(edges[3], spot)
+  prove crossing(edges[1], spot) + crossing(edges[3], spot) != 0 by {
+    cases a.x < c.x
+    cases a.y < c.y
+  }
 }

@@ -44,6 +44,11 @@ fn Edge.separates(self, other: Edge) -> Bool {
 // A closed ring of edges, in either direction. It may touch itself.
 pub type Outline { pub readonly edges: List<Edge> }
   claim every edge in @edges { edge.from != edge.to }
+  claim is_chain(@edges) and @edges.size > 0 and @edges[@edges.size - 1].to == @edges[0].from
+
+pub spec fn is_chain(edges: [Edge]) -> Bool {
+  every i in 1..edges.size { edges[i - 1].to == edges[i].from }
+}
 
 pub table BadOutline | message: Str {
   no_area            | "the outline has no area"
@@ -55,9 +60,20 @@ pub table BadOutline | message: Str {
 pub fn Outline.new(corners: [Point]) -> Outline {
   var edges = List<Edge>()
   for i, from in corners {
-    to = corners[(i + 1) % corners.size]
+    invariant is_chain(edges) and every edge in edges { edge.from != edge.to }
+    invariant if edges.is_empty() {
+      corners.is_empty() or corners[0] == corners[if i == corners.size { 0 } else { i }]
+    } else {
+      corners.size > 0
+        and edges[0].from == corners[0]
+        and edges[edges.size - 1].to == corners[if i == corners.size { 0 } else { i }]
+    }
+
+    to = corners[if i + 1 == corners.size { 0 } else { i + 1 }]
     if from != to { edges.push(Edge { from, to }) }
   }
+
+  if edges.is_empty() { fail BadOutline.no_area }
 
   // Two corners in the wrong order make a bow tie, which would leave half of a strip unprotected.
   if has_crossing(edges) { fail BadOutline.crosses_itself }

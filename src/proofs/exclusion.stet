@@ -1,0 +1,143 @@
+// Why a cell that no edge passes through is wholly in a strip or wholly out of it.
+//
+// Each edge that reaches the cell's row is then to the east of the cell or to the west. So the rays
+// from a spot and from the centre only disagree about an edge that has an end in the band between
+// them, on the east. The next edge shares that end, and disagrees the opposite way.
+part of exclusion
+
+spec fn centre_of(cell: Cell) -> Spot {
+  Spot { x: cell.west + cell.east, y: cell.south + cell.north, scale: 2 }
+}
+
+spec fn north_of(point: Point, spot: Spot) -> Int {
+  if point.y * spot.scale > spot.y { 1 } else { 0 }
+}
+
+// 1 or -1 if the point is east of the cell, in the band between the two rays.
+spec fn in_band(point: Point, spot: Spot, cell: Cell) -> Int {
+  if point.x >= cell.east { north_of(point, spot) - north_of(point, centre_of(cell)) } else { 0 }
+}
+
+spec fn side(edge: Edge, x: Int, y: Int) -> Int {
+  (edge.to.x - edge.from.x) * (y - edge.from.y) - (edge.to.y - edge.from.y) * (x - edge.from.x)
+}
+
+// Whether no corner of the cell is on the edge's right, for 1, or on its left, for -1.
+spec fn is_on_hand(hand: Int, edge: Edge, cell: Cell) -> Bool {
+  hand * side(edge, cell.west, cell.south) >= 0
+    and hand * side(edge, cell.east, cell.south) >= 0
+    and hand * side(edge, cell.east, cell.north) >= 0
+    and hand * side(edge, cell.west, cell.north) >= 0
+}
+
+spec fn is_east_of(edge: Edge, cell: Cell) -> Bool {
+  if edge.west() >= cell.east { return true }
+  if edge.east() <= cell.west { return false }
+  if edge.from.y < edge.to.y { is_on_hand(1, edge, cell) } else { is_on_hand(-1, edge, cell) }
+}
+
+proof fn winding_is_like_centre(edges: [Edge], spot: Spot, cell: Cell) {
+  require is_in_cell(spot, cell), edges.size > 0, geometry.is_chain(edges)
+  require every edge in edges { edge.from != edge.to and not passes_through(edge, cell) }
+  claim edges.sum(edge => crossing(edge, spot))
+    == edges.sum(edge => turns_around_centre(edge, cell))
+      + in_band(edges[edges.size - 1].to, spot, cell)
+      - in_band(edges[0].from, spot, cell)
+
+  rays_differ_at_ends(edges[edges.size - 1], spot, cell)
+  if edges.size > 1 { winding_is_like_centre(edges[..edges.size - 1], spot, cell) }
+}
+
+proof fn rays_differ_at_ends(edge: Edge, spot: Spot, cell: Cell) {
+  require is_in_cell(spot, cell), edge.from != edge.to, not passes_through(edge, cell)
+  claim crossing(edge, spot) - turns_around_centre(edge, cell)
+    == in_band(edge.to, spot, cell) - in_band(edge.from, spot, cell)
+
+  prove cell.west < cell.east and cell.south < cell.north
+
+  centre_is_counted(edge, cell)
+  crosses_if_east(edge, spot, cell)
+  crosses_if_east(edge, centre_of(cell), cell)
+  end_shows_side(edge, edge.from, cell)
+  end_shows_side(edge, edge.to, cell)
+  band_is_in_row(edge.from, spot, cell)
+  band_is_in_row(edge.to, spot, cell)
+}
+
+proof fn band_is_in_row(point: Point, spot: Spot, cell: Cell) {
+  require is_in_cell(spot, cell)
+  claim if point.y <= cell.south { north_of(point, spot) == 0 }
+  claim if point.y >= cell.north { north_of(point, spot) == 1 }
+}
+
+proof fn centre_is_counted(edge: Edge, cell: Cell) {
+  claim turns_around_centre(edge, cell) == crossing(edge, centre_of(cell))
+}
+
+proof fn end_shows_side(edge: Edge, end: Point, cell: Cell) {
+  require cell.west < cell.east, edge.from != edge.to, not passes_through(edge, cell)
+  require end == edge.from or end == edge.to
+  claim if cell.south < end.y < cell.north { is_east_of(edge, cell) == (end.x >= cell.east) }
+
+  spec dx = edge.to.x - edge.from.x
+  spec dy = edge.to.y - edge.from.y
+  prove side(edge, cell.west, cell.south) == dx * (cell.south - end.y) - dy * (cell.west - end.x)
+  prove side(edge, cell.east, cell.south) == dx * (cell.south - end.y) - dy * (cell.east - end.x)
+  prove side(edge, cell.west, cell.north) == dx * (cell.north - end.y) - dy * (cell.west - end.x)
+  prove side(edge, cell.east, cell.north) == dx * (cell.north - end.y) - dy * (cell.east - end.x)
+}
+
+proof fn crosses_if_east(edge: Edge, spot: Spot, cell: Cell) {
+  require is_in_cell(spot, cell), not passes_through(edge, cell)
+  claim crossing(edge, spot)
+    == if is_east_of(edge, cell) { north_of(edge.to, spot) - north_of(edge.from, spot) } else { 0 }
+
+  if north_of(edge.to, spot) == north_of(edge.from, spot) { return }
+  band_is_in_row(edge.from, spot, cell)
+  band_is_in_row(edge.to, spot, cell)
+  prove reaches_row(edge, cell)
+  if edge.west() >= cell.east {
+    prove edge.from.x * spot.scale > spot.x and edge.to.x * spot.scale > spot.x
+  } else if edge.east() <= cell.west {
+    prove edge.from.x * spot.scale < spot.x and edge.to.x * spot.scale < spot.x
+  } else {
+    prove is_on_hand(1, edge, cell) or is_on_hand(-1, edge, cell)
+    spot_is_on_corners_hand(edge, spot, cell)
+  }
+}
+
+spec fn turn(edge: Edge, spot: Spot) -> Int {
+  (edge.from.x * spot.scale - spot.x) * (edge.to.y * spot.scale - spot.y)
+    - (edge.to.x * spot.scale - spot.x) * (edge.from.y * spot.scale - spot.y)
+}
+
+proof fn spot_is_on_corners_hand(edge: Edge, spot: Spot, cell: Cell) {
+  require is_in_cell(spot, cell), edge.from.y != edge.to.y
+  claim if is_on_hand(1, edge, cell) { turn(edge, spot) > 0 }
+  claim if is_on_hand(-1, edge, cell) { turn(edge, spot) < 0 }
+
+  spec dx = edge.to.x - edge.from.x
+  spec dy = edge.to.y - edge.from.y
+  spec own = dx * (spot.y - edge.from.y * spot.scale) - dy * (spot.x - edge.from.x * spot.scale)
+  spec west = cell.west * spot.scale - spot.x
+  spec east = cell.east * spot.scale - spot.x
+  spec south = cell.south * spot.scale - spot.y
+  spec north = cell.north * spot.scale - spot.y
+  prove turn(edge, spot) == own * spot.scale
+  prove side(edge, cell.west, cell.south) * spot.scale == own + dx * south - dy * west
+  prove side(edge, cell.east, cell.south) * spot.scale == own + dx * south - dy * east
+  prove side(edge, cell.west, cell.north) * spot.scale == own + dx * north - dy * west
+  prove side(edge, cell.east, cell.north) * spot.scale == own + dx * north - dy * east
+  prove if is_on_hand(1, edge, cell) { own > 0 }
+  prove if is_on_hand(-1, edge, cell) { own < 0 }
+}
+
+proof fn upright_crossing(edge: Edge, spot: Spot) {
+  require edge.from.x == edge.to.x
+  claim crossing(edge, spot)
+    == if edge.from.x * spot.scale > spot.x {
+      north_of(edge.to, spot) - north_of(edge.from, spot)
+    } else {
+      0
+    }
+}
