@@ -57,9 +57,20 @@ pub table BadOutline | message: Str {
 }
 
 // Joins each corner to the next, and the last to the first. Repeats of a corner are ignored.
+pub spec fn edges_of(corners: [Point]) -> [Edge] { edges_before(corners, corners.size) }
+
+spec fn edges_before(corners: [Point], end: Int) -> [Edge] {
+  range_list(0, min(end, corners.size))
+    .map(i => Edge { from: corners[i], to: corners[if i + 1 == corners.size { 0 } else { i + 1 }] })
+    .filter(edge => edge.from != edge.to)
+}
+
 pub fn Outline.new(corners: [Point]) -> Outline {
+  claim if succeeds { result.edges == edges_of(corners) }
+
   var edges = List<Edge>()
   for i, from in corners {
+    invariant edges == edges_before(corners, i)
     invariant is_chain(edges) and every edge in edges { edge.from != edge.to }
     invariant if edges.is_empty() {
       corners.is_empty() or corners[0] == corners[if i == corners.size { 0 } else { i }]

@@ -14,9 +14,20 @@ pub data Grid {
   rows: CellCount,
 }
 
+pub spec fn Grid.covers(self, outline: Outline) -> Bool {
+  every edge in outline.edges {
+    @west <= edge.from.x <= @west + @columns * @cell_size
+      and @south <= edge.from.y <= @south + @rows * @cell_size
+  }
+}
+
 // Returns the smallest grid that starts at the outlines' south-west corner and covers them all, or
 // none if it would have no cells or too many.
 pub fn Grid.covering(outlines: [Outline], cell_size: CellSize) -> Grid? {
+  claim if result is some(grid) {
+    grid.cell_size == cell_size and every outline in outlines { grid.covers(outline) }
+  }
+
   corners = outlines.flat_map(outline => outline.edges.map(edge => edge.from))
   xs = corners.map(corner => corner.x)
   ys = corners.map(corner => corner.y)

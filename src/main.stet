@@ -9,13 +9,20 @@ import ./planner { Plan }
 import ./rate_map { RateMap }
 import ./report
 
-// All that's ever saved is a file that reads back as a safe map for the farmer's plan.
+// All that's ever saved is a file that reads back as a safe map for the plan in the farmer's JSON.
 claim before io.save(_, saved, _) {
-  any plan_file.read(_) returned reading {
-    any map_file.decode(bytes) returned map {
-      bytes == saved and planner.is_safe(map, reading.plan)
-    }
+  any plan_file.read(source) returned reading {
+    (any io.read(_, _) returned contents { contents == source })
+      and plan_file.says(source, reading.plan)
+      and any map_file.decode(bytes) returned map {
+        bytes == saved and planner.is_safe(map, reading.plan)
+      }
   }
+}
+
+// Nothing is saved until the file system has said that it isn't a file that was read.
+claim before io.save(path, _, _) {
+  every io.read(input, _) returned _ { io.is_same_file(input, path) returned false }
 }
 
 claim never uses files except [files.read, io.save]

@@ -37,65 +37,141 @@ pub data Reading { plan: Plan, warnings: List<Text> }
 
 pub data BadPlan { message: Text }
 
-pub fn read(source: [u8]) -> Reading fails BadPlan {
-  entry = json.decode_strict<PlanEntry>(source) catch e { fail BadPlan { message: "{e}" } }
-  var jobs = empty_jobs(entry.products), outlines = List<Outline>(), warnings = List<Text>()
-  for index, zone in entry.zones {
-    place = label("zones", index, zone.name)
-    outline = read_outline(zone.outline, place)
-    for name, rate in zone.rates {
-      edit job = jobs.first_where(job => job.product.name == name)
-        else fail BadPlan { message: "{place}: {json.quote(name)} isn't among the products" }
-      job.zones.push(Zone { outline, rate })
-      if rate > job.product.max_rate {
-        warnings.push("{place}: {rate} kg/ha of {name} is capped at {job.product.max_rate}")
-      }
+// The plan has all that the JSON says: every strip, every limit, and every zone's rates, in order.
+pub spec fn says(source: [u8], plan: Plan) -> Bool {
+  any entry: PlanEntry {
+    json.means_strictly(json.unmarked(source), entry) and is_faithful(plan, entry)
+  }
+}
+
+spec fn is_faithful(plan: Plan, entry: PlanEntry) -> Bool {
+  plan.grid.cell_size == entry.cell_size.units
+    and plan.rate_count == entry.rate_count
+    and plan.strips.size == entry.excluded.size
+    and (every i, strip in entry.excluded { is_drawn(plan.strips[i], strip.outline) })
+    and plan.jobs.size == entry.products.size
+    and (every i, product in entry.products { is_job_for(plan.jobs[i], product, entry.zones) })
+    and (every job in plan.jobs {
+      every zone in job.zones { plan.grid.covers(zone.outline) }
+    })
+}
+
+spec fn is_job_for(job: Job, product: ProductEntry, zones: [ZoneEntry]) -> Bool {
+  rated = zones.filter(zone => zone.rates.has(product.name))
+  job.product.name == product.name
+    and job.product.max_rate == product.max_rate
+    and job.product.bag_kg == product.bag_kg
+    and job.rate_step == product.rate_step
+    and job.zones.size == rated.size
+    and every i, zone in rated {
+      zone.rates.get(product.name) == job.zones[i].rate
+        and is_drawn(job.zones[i].outline, zone.outline)
     }
+}
 
-    outlines.push(outline)
-  }
+spec fn is_drawn(outline: Outline, corners: [(Position, Position)]) -> Bool {
+  outline.edges == geometry.edges_of(corners.map(((x, y)) => Point { x: x.units, y: y.units }))
+}
 
-  if outlines.is_empty() {
-    fail BadPlan { message: "zones: there has to be at least one" }
-  }
+pub fn read(source: [u8]) -> Reading fails BadPlan {
+  claim if succeeds { says(source, result.plan) }
 
+  entry = json.decode_strict<PlanEntry>(source) catch e { fail BadPlan { message: "{e}" } }
+  check_products(entry.products)
+  var warnings = List<Text>()
+  outlines = read_zones(entry.zones, entry.products, edit warnings)
   area = Grid.covering(outlines, entry.cell_size.units) else fail BadPlan {
     message: "the zones are more than {grid.max_cells_across} cells across, which is the most that the file holds",
   }
 
-  var strips = List<Outline>()
-  for index, strip in entry.excluded {
+  strips = read_strips(entry.excluded, area, edit warnings)
+  jobs = entry.products.map(product => job_for(product, entry.zones, outlines))
+  Reading { plan: Plan { grid: area, rate_count: entry.rate_count, strips, jobs }, warnings }
+}
+
+fn check_products(products: [ProductEntry]) {
+  if not (1 <= products.size <= rate_map.max_products) {
+    fail BadPlan { message: "products: there have to be 1 to {rate_map.max_products}" }
+  }
+
+  for index, product in products {
+    if products[..index].any(earlier => earlier.name == product.name) {
+      fail BadPlan { message: "products: {json.quote(product.name)} is listed twice" }
+    }
+  }
+}
+
+// Returns each zone's outline, and checks its rates.
+fn read_zones(
+  zones: [ZoneEntry],
+  products: [ProductEntry],
+  edit warnings: List<Text>,
+) -> List<Outline> {
+  claim if succeeds {
+    result.size == zones.size and every i, zone in zones { is_drawn(result[i], zone.outline) }
+  }
+
+  if zones.is_empty() {
+    fail BadPlan { message: "zones: there has to be at least one" }
+  }
+
+  var outlines = List<Outline>()
+  for index, zone in zones {
+    place = label("zones", index, zone.name)
+    outlines.push(read_outline(zone.outline, place))
+    for name, rate in zone.rates {
+      product = products.first_where(product => product.name == name)
+        else fail BadPlan { message: "{place}: {json.quote(name)} isn't among the products" }
+      if rate > product.max_rate {
+        warnings.push("{place}: {rate} kg/ha of {name} is capped at {product.max_rate}")
+      }
+    }
+  }
+
+  outlines
+}
+
+fn read_strips(strips: [StripEntry], area: Grid, edit warnings: List<Text>) -> List<Outline> {
+  claim if succeeds {
+    result.size == strips.size and every i, strip in strips { is_drawn(result[i], strip.outline) }
+  }
+
+  var outlines = List<Outline>()
+  for index, strip in strips {
     place = label("excluded", index, strip.name)
     outline = read_outline(strip.outline, place)
     if is_beside(outline, area) {
       warnings.push("{place}: it's outside the grid, so it protects nothing")
     }
 
-    strips.push(outline)
+    outlines.push(outline)
   }
 
-  Reading { plan: Plan { grid: area, rate_count: entry.rate_count, strips, jobs }, warnings }
+  outlines
 }
 
-fn empty_jobs(products: [ProductEntry]) -> List<Job> {
-  if not (1 <= products.size <= rate_map.max_products) {
-    fail BadPlan { message: "products: there have to be 1 to {rate_map.max_products}" }
+fn job_for(entry: ProductEntry, zones: [ZoneEntry], outlines: [Outline]) -> Job {
+  require outlines.size == zones.size
+  proved require every i, zone in zones { is_drawn(outlines[i], zone.outline) }
+  claim is_job_for(result, entry, zones)
+  claim every zone in result.zones { outlines.has(zone.outline) }
+
+  product = Product { name: entry.name, max_rate: entry.max_rate, bag_kg: entry.bag_kg }
+  var job = Job { product, rate_step: entry.rate_step, zones: [] }
+  for index, zone in zones {
+    invariant is_job_for(job, entry, zones[..index])
+    invariant every added in job.zones { outlines.has(added.outline) }
+
+    rate = zone.rates.get(entry.name) else continue
+    job.zones.push(Zone { outline: outlines[index], rate })
   }
 
-  var jobs = List<Job>()
-  for entry in products {
-    if jobs.any(job => job.product.name == entry.name) {
-      fail BadPlan { message: "products: {json.quote(entry.name)} is listed twice" }
-    }
-
-    product = Product { name: entry.name, max_rate: entry.max_rate, bag_kg: entry.bag_kg }
-    jobs.push(Job { product, rate_step: entry.rate_step, zones: [] })
-  }
-
-  jobs
+  job
 }
 
 fn read_outline(corners: Corners, place: Str) -> Outline {
+  claim if succeeds { is_drawn(result, corners) }
+
   Outline(corners.map(((x, y)) => Point { x: x.units, y: y.units })) catch problem {
     fail BadPlan { message: "{place}: {problem.message}" }
   }
