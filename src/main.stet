@@ -9,13 +9,16 @@ import ./planner { Plan }
 import ./rate_map { RateMap }
 import ./report
 
-// All that's ever saved is a file that reads back as a safe map for the plan in the farmer's JSON.
+// All that's ever saved is a file that reads back as a safe map for the plan in the farmer's JSON,
+// and follows its advice.
 claim before io.save(_, saved, _) {
   any plan_file.read(source) returned reading {
     (any io.read(_, _) returned contents { contents == source })
       and plan_file.says(source, reading.plan)
       and any map_file.decode(bytes) returned map {
-        bytes == saved and planner.is_safe(map, reading.plan)
+        bytes == saved
+          and planner.is_safe(map, reading.plan)
+          and planner.follows_advice(map, reading.plan)
       }
   }
 }

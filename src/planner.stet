@@ -35,12 +35,32 @@ spec fn is_safe_layer(layer: Layer, job: Job, plan: Plan) -> Bool {
     }
 }
 
+// A map of zeros would be safe. So this says what the cells that aren't excluded do get.
+pub spec fn follows_advice(map: RateMap, plan: Plan) -> Bool {
+  map.layers.size == plan.jobs.size and every i in 0..plan.jobs.size {
+    is_nearest_everywhere(map.layers[i], advice_for(plan.jobs[i], plan.grid), plan)
+  }
+}
+
+spec fn is_nearest_everywhere(layer: Layer, advised: [List<Rate>], plan: Plan) -> Bool {
+  has_shape(layer.rows, plan.grid)
+    and has_shape(advised, plan.grid)
+    and every row in 0..plan.grid.rows {
+      every column in 0..plan.grid.columns {
+        rate = layer.rates[layer.rows[row][column]]
+        is_excluded = any strip in plan.strips { exclusion.overlaps(strip, plan.grid, column, row) }
+        is_excluded or rate_table.is_nearest(rate, layer.rates, advised[row][column])
+      }
+    }
+}
+
 spec fn has_shape<T: Exact>(rows: [List<T>], grid: Grid) -> Bool {
   rows.size == grid.rows and every row in rows { row.size == grid.columns }
 }
 
 pub fn make_map(plan: Plan) -> RateMap {
   claim is_safe(result, plan)
+  claim follows_advice(result, plan)
 
   blocked =
     List.filled_by(plan.grid.rows, row => exclusion.blocked_cells(plan.strips, plan.grid, row))
@@ -57,15 +77,27 @@ fn make_layer(job: Job, plan: Plan, blocked: [List<Bool>]) -> Layer {
   }
 
   claim is_safe_layer(result, job, plan)
+  claim is_nearest_everywhere(result, advice_for(job, plan.grid), plan)
 
-  advised = advice.advised_rates(capped_zones(job), plan.grid)
+  advised = advice_for(job, plan.grid)
   limits = Limits { max_rate: job.product.max_rate, step: job.rate_step, count: plan.rate_count }
   rates = rate_table.choose(count_demand(advised, blocked), limits)
   Layer(job.product, rates, assign(advised, blocked, rates, plan.grid))
 }
 
+fn advice_for(job: Job, grid: Grid) -> List<List<Rate>> {
+  advice.advised_rates(capped_zones(job), grid)
+}
+
 // Advice is capped before it's averaged, so that one zone's excess isn't spread on its neighbour.
 fn capped_zones(job: Job) -> List<Zone> {
+  claim result.size == job.zones.size
+  claim every i, zone in job.zones {
+    result[i].outline == zone.outline
+      and result[i].rate
+        == if zone.rate > job.product.max_rate { job.product.max_rate } else { zone.rate }
+  }
+
   job.zones.map(zone => Zone { ..zone, rate: min(zone.rate, job.product.max_rate) })
 }
 
