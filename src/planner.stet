@@ -102,8 +102,8 @@ fn capped_zones(job: Job) -> List<Zone> {
 }
 
 // Counts the cells that were advised each rate. Blocked cells have no say in the table.
-fn count_demand(advised: [List<Rate>], blocked: [List<Bool>]) -> List<Int> {
-  var demand = List.filled(Int(Rate.max_value()) + 1, 0)
+fn count_demand(advised: [List<Rate>], blocked: [List<Bool>]) -> List<Size> {
+  var demand = List.filled(rate_table.rate_count, Size(0))
   for row, rates in advised {
     for column, rate in rates {
       if not blocked[row][column] { demand[rate] += 1 }

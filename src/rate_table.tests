@@ -1,5 +1,5 @@
 fn table_for(advised: [Int], count: RateCount, max_rate: Rate = 300, step: Int = 1) -> List<Rate> {
-  demand = List.filled_by((advised.max() else 0) + 1, rate => Int(advised.count(a => a == rate)))
+  demand = List.filled_by((advised.max() else 0) + 1, rate => Size(advised.count(a => a == rate)))
   choose(demand, Limits { max_rate, step, count })
 }
 
@@ -27,12 +27,12 @@ test "a tie goes to the lower rate" {
 }
 
 test "every rate may be in demand at once" {
-  rates = choose(List.filled(65_536, 256), Limits { max_rate: 65_535, step: 1, count: 16 })
+  rates = choose(List.filled(65_536, Size(256)), Limits { max_rate: 65_535, step: 1, count: 16 })
   expect rates.size == 16
   for i in 1..16 { expect 4227 <= rates[i] - rates[i - 1] <= 4229 }  // 65,535 / 15.5 is 4,228.06.
 }
 
-fn plain_error(rates: [Int], demand: [Int]) -> Int {
+fn plain_error(rates: [Int], demand: [Size]) -> Int {
   var total = 0
   for advised, cells in demand {
     total += cells * (rates.map(rate => (rate - advised).abs()).min() else panic("it has zero"))
@@ -51,7 +51,7 @@ test "no permitted table misplaces less, or as little with fewer rates" (
   step: SmallStep,
   count: SmallCount,
 ) {
-  demand = cells.first_items(40).map(n => Int(n))
+  demand = cells.first_items(40).map(n => Size(n))
   chosen = choose(demand, Limits { max_rate: Rate(top * step + step - 1), step, count })
   expect chosen.is_sorted()
   score = (plain_error(chosen.map(rate => Int(rate)), demand), chosen.size)
