@@ -27,12 +27,17 @@ spec fn is_safe_layer(layer: Layer, job: Job, plan: Plan) -> Bool {
     and every row in 0..plan.grid.rows {
       every column in 0..plan.grid.columns {
         rate = layer.rates[layer.rows[row][column]]
-        is_excluded = any strip in plan.strips { exclusion.overlaps(strip, plan.grid, column, row) }
         rate <= job.product.max_rate
           and Int(rate) % job.rate_step == 0
-          and (rate == 0 or not is_excluded)
+          and (rate == 0 or not is_excluded(plan, column, row))
       }
     }
+}
+
+spec fn is_excluded(plan: Plan, column: Int, row: Int) -> Bool {
+  0 <= column < plan.grid.columns
+    and 0 <= row < plan.grid.rows
+    and any strip in plan.strips { exclusion.overlaps(strip, plan.grid, column, row) }
 }
 
 // A map of zeros would be safe. So this says what the cells that aren't excluded do get.
@@ -48,10 +53,52 @@ spec fn is_nearest_everywhere(layer: Layer, advised: [List<Rate>], plan: Plan) -
     and every row in 0..plan.grid.rows {
       every column in 0..plan.grid.columns {
         rate = layer.rates[layer.rows[row][column]]
-        is_excluded = any strip in plan.strips { exclusion.overlaps(strip, plan.grid, column, row) }
-        is_excluded or rate_table.is_nearest(rate, layer.rates, advised[row][column])
+        is_excluded(plan, column, row)
+          or rate_table.is_nearest(rate, layer.rates, advised[row][column])
       }
     }
+}
+
+// No table that the farmer and the spreader permit would bring these cells nearer to their advice.
+spec fn is_best_table(rates: [Rate], cells: [Rate], job: Job, plan: Plan) -> Bool {
+  limits = Limits { max_rate: job.product.max_rate, step: job.rate_step, count: plan.rate_count }
+  every other: List<Rate> {
+    if rate_table.is_permitted(other, limits) {
+      cells.sum(advised => rate_table.distance(rates, advised))
+        <= cells.sum(advised => rate_table.distance(other, advised))
+    }
+  }
+}
+
+// The harm: a field that was advised a rate which the spreader can give, and gets nothing anywhere.
+// A cell whose nearest rate is less than its advice away doesn't get zero.
+pub proof fn some_cell_is_fed(rates: [Rate], cells: [Rate], job: Job, plan: Plan) {
+  require is_best_table(rates, cells, job, plan)
+  require job.rate_step <= job.product.max_rate, cells.any(advised => advised >= job.rate_step)
+  claim cells.any(advised => rate_table.distance(rates, advised) < advised)
+
+  spec lowest: List<Rate> = [0, Rate(job.rate_step)]
+  prove cells.sum(advised => rate_table.distance(rates, advised))
+    <= cells.sum(advised => rate_table.distance(lowest, advised))
+  rate_table.lowest_rate_helps(rates, lowest, cells)
+}
+
+// The advice for each cell that isn't excluded, in this many rows.
+spec fn open_advice(advised: [List<Rate>], plan: Plan, rows: Int) -> [Rate] {
+  if rows <= 0 { return [] }
+  open_advice(advised, plan, rows - 1) + open_in_row(advised, plan, rows - 1, plan.grid.columns)
+}
+
+spec fn open_in_row(advised: [List<Rate>], plan: Plan, row: Int, columns: Int) -> [Rate] {
+  if not (0 <= row < advised.size and 0 < columns <= advised[row].size) { return [] }
+  earlier = open_in_row(advised, plan, row, columns - 1)
+  if is_excluded(plan, columns - 1, row) { earlier } else { earlier + [advised[row][columns - 1]] }
+}
+
+spec fn marks_excluded(blocked: [List<Bool>], plan: Plan) -> Bool {
+  has_shape(blocked, plan.grid) and every row in 0..plan.grid.rows {
+    every column in 0..plan.grid.columns { blocked[row][column] == is_excluded(plan, column, row) }
+  }
 }
 
 spec fn has_shape<T: Exact>(rows: [List<T>], grid: Grid) -> Bool {
@@ -68,20 +115,28 @@ pub fn make_map(plan: Plan) -> RateMap {
 }
 
 fn make_layer(job: Job, plan: Plan, blocked: [List<Bool>]) -> Layer {
-  proved require has_shape(blocked, plan.grid)
-  proved require every row in 0..plan.grid.rows {
-    every column in 0..plan.grid.columns {
-      blocked[row][column]
-        == any strip in plan.strips { exclusion.overlaps(strip, plan.grid, column, row) }
-    }
-  }
-
+  proved require marks_excluded(blocked, plan)
   claim is_safe_layer(result, job, plan)
   claim is_nearest_everywhere(result, advice_for(job, plan.grid), plan)
+  claim is_best_table(
+    result.rates,
+    open_advice(advice_for(job, plan.grid), plan, plan.grid.rows),
+    job,
+    plan,
+  )
 
   advised = advice_for(job, plan.grid)
   limits = Limits { max_rate: job.product.max_rate, step: job.rate_step, count: plan.rate_count }
-  rates = rate_table.choose(count_demand(advised, blocked), limits)
+  demand = count_demand(advised, blocked, plan)
+  rates = rate_table.choose(demand, limits)
+  spec cells = open_advice(advised, plan, plan.grid.rows)
+  proof rate_table.misplaced_is_a_sum(rates, cells, demand)
+  prove every other: List<Rate> {
+    rate_table.misplaced(other, demand) == cells.sum(cell => rate_table.distance(other, cell))
+  } by {
+    rate_table.misplaced_is_a_sum(other, cells, demand)
+  }
+
   Layer(job.product, rates, assign(advised, blocked, rates, plan.grid))
 }
 
@@ -102,10 +157,20 @@ fn capped_zones(job: Job) -> List<Zone> {
 }
 
 // Counts the cells that were advised each rate. Blocked cells have no say in the table.
-fn count_demand(advised: [List<Rate>], blocked: [List<Bool>]) -> List<Size> {
+fn count_demand(advised: [List<Rate>], blocked: [List<Bool>], plan: Plan) -> List<Size> {
+  proved require has_shape(advised, plan.grid) and marks_excluded(blocked, plan)
+  claim rate_table.is_demand_of(open_advice(advised, plan, plan.grid.rows), result)
+
   var demand = List.filled(rate_table.rate_count, Size(0))
-  for row, rates in advised {
-    for column, rate in rates {
+  for row in 0..plan.grid.rows {
+    invariant rate_table.is_demand_of(open_advice(advised, plan, row), demand)
+
+    for column, rate in advised[row] {
+      invariant rate_table.is_demand_of(
+        open_advice(advised, plan, row) + open_in_row(advised, plan, row, column),
+        demand,
+      )
+
       if not blocked[row][column] { demand[rate] += 1 }
     }
   }

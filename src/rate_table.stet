@@ -48,6 +48,18 @@ spec fn misplaced_under(rates: [Rate], demand: [Size], end: Int) -> Int {
   misplaced_under(rates, demand, end - 1) + cells_at(demand, end - 1) * distance(rates, end - 1)
 }
 
+pub spec fn is_demand_of(cells: [Rate], demand: [Size]) -> Bool {
+  demand.size == rate_count
+    and every rate in 0..rate_count { demand[rate] == cells.count(advised => advised == rate) }
+}
+
+pub proof fn misplaced_is_a_sum(rates: [Rate], cells: [Rate], demand: [Size]) {
+  require is_demand_of(cells, demand)
+  claim misplaced(rates, demand) == cells.sum(advised => distance(rates, advised))
+
+  misplaced_under_is_a_sum(rates, cells, demand, rate_count)
+}
+
 // Returns the table in rising order. `demand[rate]` is how many cells were advised that rate.
 pub fn choose(demand: [Size], limits: Limits) -> List<Rate> {
   claim 1 <= result.size <= limits.count and result[0] == 0 and is_rising(result)

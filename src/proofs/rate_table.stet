@@ -89,6 +89,24 @@ proof fn one_more_rate(rates: [Rate], next: Rate, demand: [Size], end: Int) {
     == distance(rates, advised) - max(0, advised - highest) + gap(highest, next, advised)
 }
 
+proof fn misplaced_under_is_a_sum(rates: [Rate], cells: [Rate], demand: [Size], end: Int) {
+  require is_demand_of(cells, demand), 0 <= end <= rate_count
+  claim misplaced_under(rates, demand, end)
+    == cells.sum(advised => if advised < end { distance(rates, advised) } else { 0 })
+
+  if end == 0 { return }
+  misplaced_under_is_a_sum(rates, cells, demand, end - 1)
+  one_more_advice(rates, cells, end)
+}
+
+proof fn one_more_advice(rates: [Rate], cells: [Rate], end: Int) {
+  claim cells.sum(advised => if advised < end { distance(rates, advised) } else { 0 })
+    == cells.sum(advised => if advised < end - 1 { distance(rates, advised) } else { 0 })
+      + cells.count(advised => advised == end - 1) * distance(rates, end - 1)
+
+  if cells.size > 0 { one_more_advice(rates, cells[..cells.size - 1], end) }
+}
+
 // The quadrangle inequality, which is what lets a round divide its candidates.
 proof fn crossed_gaps_cost_less(demand: [Size], a: Int, b: Int, c: Int, d: Int, end: Int) {
   require a <= b <= c <= d
@@ -331,4 +349,17 @@ proof fn nearer_misplaces_less(rates: [Rate], other: [Rate], demand: [Size], end
   claim misplaced_under(rates, demand, end) <= misplaced_under(other, demand, end)
 
   if end > 0 { nearer_misplaces_less(rates, other, demand, end - 1) }
+}
+
+// ## A table that feeds no cell
+
+pub proof fn lowest_rate_helps(rates: [Rate], lowest: [Rate], cells: [Rate]) {
+  require lowest.size == 2, lowest[0] == 0, lowest[1] > 0
+  claim if cells.all(advised => distance(rates, advised) >= advised) {
+    cells.sum(advised => distance(lowest, advised))
+        + (if cells.any(advised => advised >= lowest[1]) { 1 } else { 0 })
+      <= cells.sum(advised => distance(rates, advised))
+  }
+
+  if cells.size > 0 { lowest_rate_helps(rates, lowest, cells[..cells.size - 1]) }
 }
