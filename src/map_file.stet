@@ -4,9 +4,9 @@ import cursor { Cursor }
 import ./advice { Rate }
 import ./geometry { Coordinate }
 import ./grid { CellCount, CellSize, Grid }
-import ./rate_map { BagSize, Layer, Product, ProductName, RateMap }
-import ./rate_table { Level, max_rates }
-import ./runs
+import ./packing { PackedLayer, PackedMap }
+import ./rate_map { BagSize, Product, ProductName, RateMap }
+import ./rate_table { max_rates }
 
 const magic = "FRM1"
 
@@ -30,12 +30,12 @@ pub fn encode(map: RateMap) -> List<u8> {
   out.put_be16(u16(map.grid.columns))
   out.put_be16(u16(map.grid.rows))
   out.push(u8(map.layers.size))
-  for layer in map.layers { put_layer(edit out, layer) }
+  for layer in packing.pack(map).layers { put_layer(edit out, layer) }
   out.put_be32(crc.crc32(0, out))
   out
 }
 
-fn put_layer(edit out: List<u8>, layer: Layer) {
+fn put_layer(edit out: List<u8>, layer: PackedLayer) {
   out.push(u8(layer.product.name.size))
   out.extend(layer.product.name.bytes)
   out.put_be16(layer.product.max_rate)
@@ -46,7 +46,7 @@ fn put_layer(edit out: List<u8>, layer: Layer) {
   var body = List<u8>()
   out.put_be32(0)
   for row in layer.rows {
-    for run in runs.from_row(row) { body.put_be16(run) }
+    for run in row { body.put_be16(run) }
     out.put_be32(u32(body.size))
   }
 
@@ -57,20 +57,23 @@ pub fn decode(file: [u8]) -> RateMap fails Damage {
   if not file.starts_with(magic) { fail :not_a_map }
   end = file.size - 4
   if file.be32(end) != crc.crc32(0, file[..end]) { fail :bad_checksum }
-  read_map(file[..end]) catch cursor.Error(_) { fail :truncated }
+  packed = read_map(file[..end]) catch cursor.Error(_) { fail :truncated }
+  packing.unpack(packed) else fail :bad_row
 }
 
-fn read_map(bytes: [u8]) -> RateMap {
+fn read_map(bytes: [u8]) -> PackedMap {
+  claim if succeeds { packing.is_well_formed(result) }
+
   var input = cursor.new(bytes)
   _ = input.bytes(magic.size)
   grid = read_grid(edit input)
   count = input.u8()
   if count == 0 { fail Damage.bad_product }
 
-  var layers = List<Layer>()
+  var layers = List<PackedLayer>()
   for _ in 0..count { layers.push(read_layer(edit input, grid)) }
   if not input.is_at_end() { fail Damage.trailing_bytes }
-  RateMap { grid, layers }
+  PackedMap { grid, layers }
 }
 
 fn read_grid(edit input: Cursor) -> Grid {
@@ -82,12 +85,12 @@ fn read_grid(edit input: Cursor) -> Grid {
   Grid { west, south, cell_size, columns, rows }
 }
 
-fn read_layer(edit input: Cursor, grid: Grid) -> Layer {
+fn read_layer(edit input: Cursor, grid: Grid) -> PackedLayer {
+  claim if succeeds { packing.is_well_formed_layer(result, grid) }
+
   product = read_product(edit input)
   rates = read_rates(edit input, product.max_rate)
-  rows = read_rows(edit input, grid)
-  if rows.any(row => row.any(level => level >= rates.size)) { fail Damage.bad_row }
-  Layer(product, rates, rows)
+  PackedLayer { product, rates, rows: read_rows(edit input, grid) }
 }
 
 fn read_product(edit input: Cursor) -> Product {
@@ -113,7 +116,7 @@ fn read_rates(edit input: Cursor, max_rate: Rate) -> List<Rate> {
 }
 
 // A spreader finds a row by its offset, so this does too.
-fn read_rows(edit input: Cursor, grid: Grid) -> List<List<Level>> {
+fn read_rows(edit input: Cursor, grid: Grid) -> List<List<u16>> {
   var offsets = List<Int>()
   for _ in 0..=grid.rows { offsets.push(input.be32()) }
   if offsets[0] != 0 or not offsets.is_sorted() or offsets.any(offset => offset % 2 != 0) {
@@ -121,11 +124,10 @@ fn read_rows(edit input: Cursor, grid: Grid) -> List<List<Level>> {
   }
 
   body = input.bytes(offsets[grid.rows])
-  var rows = List<List<Level>>()
+  var rows = List<List<u16>>()
   for row in 0..grid.rows {
     bytes = body[offsets[row]..offsets[row + 1]]
-    words = List.filled_by(bytes.size / 2, i => bytes.load_be16(2 * i))
-    rows.push(runs.to_row(words, grid.columns) else fail Damage.bad_row)
+    rows.push(List.filled_by(bytes.size / 2, i => bytes.load_be16(2 * i)))
   }
 
   rows

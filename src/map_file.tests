@@ -1,3 +1,6 @@
+import ./rate_map { Layer }
+import ./rate_table { Level }
+
 fn sample() -> RateMap {
   RateMap {
     grid: Grid { west: -2, south: 258, cell_size: 1000, columns: 3, rows: 2 },

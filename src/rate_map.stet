@@ -25,12 +25,17 @@ pub type Layer {
   claim is_sound(@product, @rates, @rows)
 
 pub spec fn is_sound(product: Product, rates: [Rate], rows: [List<Level>]) -> Bool {
-  1 <= rates.size <= max_rates
-    and rates[0] == 0
-    and (every rate in rates { rate <= product.max_rate })
+  is_table(rates, product.max_rate)
     and (every row in rows {
       every level in row { level < rates.size }
     })
+}
+
+pub spec fn is_table(rates: [Rate], max_rate: Rate) -> Bool {
+  1 <= rates.size <= max_rates
+    and rates[0] == 0
+    and rate_table.is_rising(rates)
+    and every rate in rates { rate <= max_rate }
 }
 
 pub fn Layer.new(
