@@ -22,36 +22,138 @@ pub table Damage | message: Str {
   trailing_bytes | "there's more data after the last product"
 }
 
+// Whether the file is laid out as README.md says, has the right checksum, and has this map's cells.
+pub spec fn holds(file: [u8], map: RateMap) -> Bool {
+  any packed: PackedMap {
+    file == file_bytes(packed) and packing.stands_for(packed, map)
+  }
+}
+
+// ## The layout
+
+spec fn file_bytes(packed: PackedMap) -> [u8] {
+  map_bytes(packed) + be32(crc.crc32_of(0, map_bytes(packed)))
+}
+
+spec fn map_bytes(packed: PackedMap) -> [u8] {
+  magic.bytes
+    + grid_bytes(packed.grid)
+    + [u8.wrap(packed.layers.size)]
+    + packed.layers.flat_map(layer_bytes)
+}
+
+spec fn grid_bytes(grid: Grid) -> List<u8> {
+  be32(u32.wrap(grid.west))
+    + be32(u32.wrap(grid.south))
+    + be16(u16(grid.cell_size))
+    + be16(u16(grid.columns))
+    + be16(u16(grid.rows))
+}
+
+spec fn layer_bytes(layer: PackedLayer) -> List<u8> {
+  product_bytes(layer.product) + table_bytes(layer.rates) + rows_bytes(layer.rows)
+}
+
+spec fn product_bytes(product: Product) -> List<u8> {
+  [u8.wrap(product.name.size)]
+    + product.name.bytes
+    + be16(product.max_rate)
+    + be16(u16(product.bag_kg))
+}
+
+spec fn table_bytes(rates: [Rate]) -> List<u8> { [u8.wrap(rates.size)] + words_bytes(rates) }
+
+spec fn rows_bytes(rows: [List<u16>]) -> List<u8> {
+  offsets_of(rows).flat_map(be32) + rows.flat_map(row => words_bytes(row))
+}
+
+spec fn offsets_of(rows: [List<u16>]) -> [u32] {
+  range_list(0, rows.size + 1).map(i => u32.wrap(size_of(rows[..i])))
+}
+
+spec fn size_of(rows: [List<u16>]) -> Int { 2 * rows.sum(row => row.size) }
+
+spec fn words_bytes(words: [u16]) -> List<u8> { words.flat_map(be16) }
+
+spec fn be16(n: u16) -> List<u8> { big_endian_bytes(Int(n), 2) }
+spec fn be32(n: u32) -> List<u8> { big_endian_bytes(Int(n), 4) }
+
+// ## Writing
+
 pub fn encode(map: RateMap) -> List<u8> {
+  claim holds(result, map)
+
+  packed = packing.pack(map)
   var out = copy magic.bytes
-  out.put_be32(u32.wrap(map.grid.west))
-  out.put_be32(u32.wrap(map.grid.south))
-  out.put_be16(u16(map.grid.cell_size))
-  out.put_be16(u16(map.grid.columns))
-  out.put_be16(u16(map.grid.rows))
-  out.push(u8(map.layers.size))
-  for layer in packing.pack(map).layers { put_layer(edit out, layer) }
+  put_grid(edit out, packed.grid)
+  out.push(u8(packed.layers.size))
+  spec head = out
+  for done, layer in packed.layers {
+    invariant out == head + packed.layers[..done].flat_map(layer_bytes)
+
+    put_layer(edit out, layer)
+  }
+
+  prove out == map_bytes(packed)
   out.put_be32(crc.crc32(0, out))
+  prove out == file_bytes(packed)
   out
 }
 
+fn put_grid(edit out: List<u8>, grid: Grid) {
+  claim out == old out + grid_bytes(grid)
+
+  out.put_be32(u32.wrap(grid.west))
+  out.put_be32(u32.wrap(grid.south))
+  out.put_be16(u16(grid.cell_size))
+  out.put_be16(u16(grid.columns))
+  out.put_be16(u16(grid.rows))
+}
+
 fn put_layer(edit out: List<u8>, layer: PackedLayer) {
+  claim out == old out + layer_bytes(layer)
+
   out.push(u8(layer.product.name.size))
   out.extend(layer.product.name.bytes)
   out.put_be16(layer.product.max_rate)
   out.put_be16(u16(layer.product.bag_kg))
   out.push(u8(layer.rates.size))
-  for rate in layer.rates { out.put_be16(rate) }
+  put_words(edit out, layer.rates)
+  put_rows(edit out, layer.rows)
+}
 
-  var body = List<u8>()
+fn put_rows(edit out: List<u8>, rows: [List<u16>]) {
+  claim out == old out + rows_bytes(rows)
+
+  var offset = 0
   out.put_be32(0)
-  for row in layer.rows {
-    for run in row { body.put_be16(run) }
-    out.put_be32(u32(body.size))
+  for done, row in rows {
+    invariant offset == size_of(rows[..done])
+    invariant out == old out + offsets_of(rows)[..done + 1].flat_map(be32)
+
+    offset += 2 * row.size
+    out.put_be32(u32(offset))
   }
 
-  out.append(body)
+  spec head = out
+  for done, row in rows {
+    invariant out == head + rows[..done].flat_map(words => words_bytes(words))
+
+    put_words(edit out, row)
+  }
 }
+
+fn put_words(edit out: List<u8>, words: [u16]) {
+  claim out == old out + words_bytes(words)
+
+  for done, word in words {
+    invariant out == old out + words_bytes(words[..done])
+
+    out.put_be16(word)
+  }
+}
+
+// ## Reading
 
 pub fn decode(file: [u8]) -> RateMap fails Damage {
   if not file.starts_with(magic) { fail :not_a_map }
