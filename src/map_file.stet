@@ -1,11 +1,13 @@
 // The spreader's file. README.md gives its layout.
+part map_reader, proofs/map_file
+
 import crc
 import cursor { Cursor }
 import ./advice { Rate }
 import ./geometry { Coordinate }
 import ./grid { CellCount, CellSize, Grid }
 import ./packing { PackedLayer, PackedMap }
-import ./rate_map { BagSize, Product, ProductName, RateMap }
+import ./rate_map { BagSize, Product, ProductName, RateMap, is_table }
 import ./rate_table { max_rates }
 
 const magic = "FRM1"
@@ -29,6 +31,8 @@ pub spec fn holds(file: [u8], map: RateMap) -> Bool {
   }
 }
 
+pub proof fn reads_back(map: RateMap) { claim decode(encode(map)) == map }
+
 // ## The layout
 
 spec fn file_bytes(packed: PackedMap) -> [u8] {
@@ -36,10 +40,7 @@ spec fn file_bytes(packed: PackedMap) -> [u8] {
 }
 
 spec fn map_bytes(packed: PackedMap) -> [u8] {
-  magic.bytes
-    + grid_bytes(packed.grid)
-    + [u8.wrap(packed.layers.size)]
-    + packed.layers.flat_map(layer_bytes)
+  magic.bytes + grid_bytes(packed.grid) + layers_bytes(packed.layers)
 }
 
 spec fn grid_bytes(grid: Grid) -> List<u8> {
@@ -48,6 +49,10 @@ spec fn grid_bytes(grid: Grid) -> List<u8> {
     + be16(u16(grid.cell_size))
     + be16(u16(grid.columns))
     + be16(u16(grid.rows))
+}
+
+spec fn layers_bytes(layers: [PackedLayer]) -> List<u8> {
+  [u8.wrap(layers.size)] + layers.flat_map(layer_bytes)
 }
 
 spec fn layer_bytes(layer: PackedLayer) -> List<u8> {
@@ -64,8 +69,10 @@ spec fn product_bytes(product: Product) -> List<u8> {
 spec fn table_bytes(rates: [Rate]) -> List<u8> { [u8.wrap(rates.size)] + words_bytes(rates) }
 
 spec fn rows_bytes(rows: [List<u16>]) -> List<u8> {
-  offsets_of(rows).flat_map(be32) + rows.flat_map(row => words_bytes(row))
+  offsets_of(rows).flat_map(be32) + runs_bytes(rows)
 }
+
+spec fn runs_bytes(rows: [List<u16>]) -> List<u8> { rows.flat_map(row => words_bytes(row)) }
 
 spec fn offsets_of(rows: [List<u16>]) -> [u32] {
   range_list(0, rows.size + 1).map(i => u32.wrap(size_of(rows[..i])))
@@ -137,7 +144,7 @@ fn put_rows(edit out: List<u8>, rows: [List<u16>]) {
 
   spec head = out
   for done, row in rows {
-    invariant out == head + rows[..done].flat_map(words => words_bytes(words))
+    invariant out == head + runs_bytes(rows[..done])
 
     put_words(edit out, row)
   }
@@ -151,86 +158,4 @@ fn put_words(edit out: List<u8>, words: [u16]) {
 
     out.put_be16(word)
   }
-}
-
-// ## Reading
-
-pub fn decode(file: [u8]) -> RateMap fails Damage {
-  if not file.starts_with(magic) { fail :not_a_map }
-  end = file.size - 4
-  if file.be32(end) != crc.crc32(0, file[..end]) { fail :bad_checksum }
-  packed = read_map(file[..end]) catch cursor.Error(_) { fail :truncated }
-  packing.unpack(packed) else fail :bad_row
-}
-
-fn read_map(bytes: [u8]) -> PackedMap {
-  claim if succeeds { packing.is_well_formed(result) }
-
-  var input = cursor.new(bytes)
-  _ = input.bytes(magic.size)
-  grid = read_grid(edit input)
-  count = input.u8()
-  if count == 0 { fail Damage.bad_product }
-
-  var layers = List<PackedLayer>()
-  for _ in 0..count { layers.push(read_layer(edit input, grid)) }
-  if not input.is_at_end() { fail Damage.trailing_bytes }
-  PackedMap { grid, layers }
-}
-
-fn read_grid(edit input: Cursor) -> Grid {
-  west = Coordinate.of(i32.wrap(input.be32())) else fail Damage.bad_grid
-  south = Coordinate.of(i32.wrap(input.be32())) else fail Damage.bad_grid
-  cell_size = CellSize.of(input.be16()) else fail Damage.bad_grid
-  columns = CellCount.of(input.be16()) else fail Damage.bad_grid
-  rows = CellCount.of(input.be16()) else fail Damage.bad_grid
-  Grid { west, south, cell_size, columns, rows }
-}
-
-fn read_layer(edit input: Cursor, grid: Grid) -> PackedLayer {
-  claim if succeeds { packing.is_well_formed_layer(result, grid) }
-
-  product = read_product(edit input)
-  rates = read_rates(edit input, product.max_rate)
-  PackedLayer { product, rates, rows: read_rows(edit input, grid) }
-}
-
-fn read_product(edit input: Cursor) -> Product {
-  name_size = input.u8()
-  text = input.bytes(name_size).utf8() else fail Damage.bad_product
-  name = ProductName.of(text) else fail Damage.bad_product
-  max_rate = input.be16()
-  bag_kg = BagSize.of(input.be16()) else fail Damage.bad_product
-  Product { name, max_rate, bag_kg }
-}
-
-fn read_rates(edit input: Cursor, max_rate: Rate) -> List<Rate> {
-  count = input.u8()
-  var rates = List<Rate>()
-  for _ in 0..count {
-    rate = input.be16()
-    if rate > max_rate or (rates.last() is some(lower) and rate <= lower) { fail Damage.bad_table }
-    rates.push(rate)
-  }
-
-  if rates.is_empty() or rates.size > max_rates or rates[0] != 0 { fail Damage.bad_table }
-  rates
-}
-
-// A spreader finds a row by its offset, so this does too.
-fn read_rows(edit input: Cursor, grid: Grid) -> List<List<u16>> {
-  var offsets = List<Int>()
-  for _ in 0..=grid.rows { offsets.push(input.be32()) }
-  if offsets[0] != 0 or not offsets.is_sorted() or offsets.any(offset => offset % 2 != 0) {
-    fail Damage.bad_offsets
-  }
-
-  body = input.bytes(offsets[grid.rows])
-  var rows = List<List<u16>>()
-  for row in 0..grid.rows {
-    bytes = body[offsets[row]..offsets[row + 1]]
-    rows.push(List.filled_by(bytes.size / 2, i => bytes.load_be16(2 * i)))
-  }
-
-  rows
 }

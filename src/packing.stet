@@ -32,6 +32,15 @@ pub spec fn is_well_formed_layer(layer: PackedLayer, grid: Grid) -> Bool {
   is_table(layer.rates, layer.product.max_rate) and layer.rows.size == grid.rows
 }
 
+pub spec fn has_short_rows(rows: [List<u16>]) -> Bool {
+  every row in rows { row.size <= grid.max_cells_across }
+}
+
+pub proof fn every_packing_fits(packed: PackedMap, map: RateMap) {
+  require stands_for(packed, map)
+  claim is_well_formed(packed) and every layer in packed.layers { has_short_rows(layer.rows) }
+}
+
 pub fn pack(map: RateMap) -> PackedMap {
   claim stands_for(result, map)
 

@@ -5,6 +5,8 @@ import ./rate_table { Level }
 
 // The cells that the runs stand for.
 pub spec fn cells_of(runs: [u16]) -> [Level] {
+  claim result.size >= runs.size
+
   last = runs.last() else return []
   cells_of(runs[..runs.size - 1]) + range_list(0, Int(last) / 16 + 1).map(_ => Level(last % 16))
 }
