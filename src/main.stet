@@ -15,8 +15,8 @@ claim before io.save(_, saved, _) {
   any plan_file.read(source) returned reading {
     (any io.read(_, _) returned contents { contents == source })
       and plan_file.says(source, reading.plan)
-      and any map_file.decode(bytes) returned map {
-        bytes == saved
+      and any map_file.decode(_) returned map {
+        map_file.holds(saved, map)
           and planner.is_safe(map, reading.plan)
           and planner.follows_advice(map, reading.plan)
       }
@@ -45,6 +45,15 @@ data Refusal { message: Text }
 data SameFile {}
 
 fn write(plan_path: Path, map_path: Path) {
+  // It saves the map, and all that it prints is the order for the cells in that file.
+  claim if succeeds {
+    any io.save(path, file, _) returned _ {
+      any map_file.decode(_) returned map {
+        path == map_path and map_file.holds(file, map) and io.printed() == report.order_text(map)
+      }
+    }
+  }
+
   source = io.read(plan_path)
   if io.is_same_file(plan_path, map_path) { fail SameFile {} }
   reading = plan_file.read(source) catch e {
@@ -59,13 +68,17 @@ fn write(plan_path: Path, map_path: Path) {
 // Returns the map as it reads back from the saved bytes, so the order counts just what was written.
 fn save_map(plan: Plan, path: Path) -> RateMap {
   claim if succeeds {
-    any io.save(_, saved, _) returned _ {
-      any map_file.decode(bytes) returned map { bytes == saved and map == result }
+    any io.save(to, saved, _) returned _ {
+      any map_file.decode(bytes) returned map {
+        to == path and bytes == saved and map == result and map_file.holds(saved, map)
+      }
     }
   }
 
   planned = planner.make_map(plan)
   file = map_file.encode(planned)
+
+  // These checks are proved to pass. They're cheap, and a wrong file would be spread on a field.
   written = map_file.decode(file) catch e { panic("the new file can't be read: {e.message}") }
   if written != planned { panic("the new file doesn't read back as it was planned") }
   io.save(path, file)
@@ -73,6 +86,25 @@ fn save_map(plan: Plan, path: Path) -> RateMap {
 }
 
 fn show(path: Path) {
+  // What it prints ends with the order for the cells in the file that it read.
+  claim if succeeds {
+    any io.read(from, _) returned file {
+      any map_file.decode(_) returned map {
+        from == path
+          and map_file.holds(file, map)
+          and io.printed() is some(text)
+          and text.ends_with("\n".bytes + report.order_text(map))
+      }
+    }
+  }
+
+  // It only refuses a file that holds no map, and then it prints no order.
+  claim if fails Refusal(_) {
+    io.printed() == [] and any io.read(_, _) returned file {
+      every map: RateMap { not map_file.holds(file, map) }
+    }
+  }
+
   map = map_file.decode(io.read(path)) catch map_file.Damage(damage) {
     fail Refusal { message: "{path.display()}: {damage.message}" }
   }

@@ -4,6 +4,7 @@ import server/scenarios {
   start_command, write_file,
 }
 
+import ./grid { Grid }
 import ./rate_table
 
 const wheat: Str = embed "../examples/wheat.json"
@@ -161,10 +162,15 @@ test "the saved map and the order match a plain model" (
   strips = patches.first_items(2)
   west = zones.map(zone => Int(zone.x)).min() else panic("there's a zone")
   south = zones.map(zone => Int(zone.y)).min() else panic("there's a zone")
+  east = zones.map(zone => zone.x + zone.width).max() else panic("there's a zone")
+  north = zones.map(zone => zone.y + zone.height).max() else panic("there's a zone")
   with_tool(() => {
     write_file("plan", plan_json(zones, strips, max_rate, step, count))
     run = run_command("write plan map")
     map = map_file.decode(read_file_bytes("map") else panic("{run.stderr}"))
+    (columns, rows) = ((east - west + 3) / 4, (north - south + 3) / 4)
+    expect map.grid == Grid { west: 100 * west, south: 100 * south, cell_size: 400, columns, rows }
+    lines = run_command("show map").stdout.lines().map(line => copy line)
     layer = map.layers[0]
     expect layer.rates.size <= count
     expect layer.rates.all(rate => rate <= max_rate and Int(rate) % step == 0)
@@ -175,9 +181,14 @@ test "the saved map and the order match a plain model" (
         advised = plain_advice(zones, strips, max_rate, west + 4 * column, south + 4 * row) else 0
         expect layer.rates[level] == layer.rates.min_by(rate => ((Int(rate) - advised).abs(), rate))
         rate_sum += layer.rates[level]
+
+        // The farmer finds the cell in the text map, and looks up its symbol.
+        key = "  {Char(lines[2 + rows - row][column])} = {layer.rates[level]} kg/ha on "
+        expect lines.any(line => line.starts_with(key))
       }
     }
 
     expect run.stdout == "Order\n  N: {(rate_sum * 16).ceil_div(10_000)} kg\n"
+    expect lines.last_items(2) == run.stdout.lines().map(line => copy line)
   })
 }

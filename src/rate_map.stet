@@ -55,6 +55,12 @@ pub data RateMap { grid: Grid, layers: List<Layer> }
 
 pub const square_cm_per_hectare = 100_000_000
 
+// The rates of all the cells, times a cell's area, in bags and rounded up.
+pub spec fn Layer.bags_needed(self, cell_size: CellSize) -> Int {
+  spread = @rows.sum(row => row.sum(level => Int(@rates[level]))) * cell_size * cell_size
+  spread.ceil_div(@product.bag_kg * 100_000_000)
+}
+
 // Returns how many bags to order. Nothing is divided until the last step, which rounds up.
 pub fn Layer.bags_to_order(self, cell_size: CellSize) -> Int {
   // Both are in hundred-millionths of a kilogram, which is 1 kg/ha on a square centimetre.
@@ -63,6 +69,7 @@ pub fn Layer.bags_to_order(self, cell_size: CellSize) -> Int {
 
   // The order is never short, and one bag fewer would be.
   claim (result - 1) * bag < spread <= result * bag
+  claim result == @bags_needed(cell_size)
 
   rate_sum = @rows.sum(row => row.sum(level => Int(@rates[level])))
   total = i128(rate_sum) * cell_size * cell_size

@@ -6,8 +6,32 @@ import ./rate_map { Layer, RateMap }
 // A character for each place in a table.
 const symbols = ".123456789ABCDEF"
 
+// The order as it's printed, with a line for each product.
+pub spec fn order_text(map: RateMap) -> [u8] {
+  "Order\n".bytes + map.layers.flat_map(layer => order_line(layer, map.grid.cell_size))
+}
+
+spec fn order_line(layer: Layer, cell_size: CellSize) -> List<u8> {
+  "  ".bytes + layer.product.name.bytes + ": ".bytes + amount_text(layer, cell_size) + "\n".bytes
+}
+
+spec fn amount_text(layer: Layer, cell_size: CellSize) -> [u8] {
+  bags = layer.bags_needed(cell_size)
+  weight = decimal_with_commas(bags * layer.product.bag_kg) + " kg".bytes
+  if layer.product.bag_kg == 1 { return weight }
+  noun = if bags == 1 { " bag of ".bytes } else { " bags of ".bytes }
+  decimal_with_commas(bags)
+    + noun
+    + signed_decimal(layer.product.bag_kg)
+    + " kg (".bytes
+    + weight
+    + ")".bytes
+}
+
 // Returns the grid's position, each product's map with north at the top, and the order.
 pub fn full(map: RateMap) -> Text {
+  claim result.bytes.ends_with("\n".bytes + order_text(map))
+
   var text = "{describe(map.grid)}\n"
   for layer in map.layers {
     text.add("\n{layer.product.name}, at most {layer.product.max_rate} kg/ha\n")
@@ -24,8 +48,14 @@ pub fn full(map: RateMap) -> Text {
 
 // Returns a line for each product.
 pub fn order(map: RateMap) -> Text {
+  claim result.bytes == order_text(map)
+
   var text = "Order\n"
-  for layer in map.layers {
+  for done, layer in map.layers {
+    invariant text.bytes
+      == "Order\n".bytes
+        + map.layers[..done].flat_map(earlier => order_line(earlier, map.grid.cell_size))
+
     text.add("  {layer.product.name}: {amount(layer, map.grid.cell_size)}\n")
   }
 
@@ -33,6 +63,8 @@ pub fn order(map: RateMap) -> Text {
 }
 
 fn amount(layer: Layer, cell_size: CellSize) -> Text {
+  claim result.bytes == amount_text(layer, cell_size)
+
   (bags, bag_kg) = (layer.bags_to_order(cell_size), layer.product.bag_kg)
   if bag_kg == 1 { return "{bags.with_commas()} kg" }
   "{bags.with_noun("bag", "bags")} of {bag_kg} kg ({(bags * bag_kg).with_commas()} kg)"
