@@ -186,6 +186,27 @@ pub proof fn no_ground_is_missed(
   }
 }
 
+pub spec data Fraction { step: Int, steps: Int }
+
+// The opposite harm: a cell goes without, though no part of it is on the outline or in the strip.
+pub proof fn no_cell_is_lost(strip: Outline, grid: Grid, column: Position, row: Position) {
+  spec cell = cell_at(grid, column, row)
+
+  require overlaps(strip, grid, column, row)
+
+  claim is_in_strip(centre_of(cell), strip) or any edge in strip.edges {
+    any at: Fraction {
+      0 <= at.step <= at.steps and is_inside(edge, at.step, at.steps, cell)
+    }
+  }
+
+  if strip.edges.first_where(edge => passes_through(edge, cell)) is some(edge) {
+    middle_is_inside(edge, cell)
+  } else {
+    winding_is_like_centre(strip.edges, centre_of(cell), cell)
+  }
+}
+
 // A check on `is_in_strip` itself: a rectangle holds all that's between its sides.
 pub proof fn rectangle_holds_its_ground(strip: Outline, a: Point, c: Point, spot: Spot) {
   spec b = Point { x: c.x, y: a.y }

@@ -141,3 +141,70 @@ proof fn upright_crossing(edge: Edge, spot: Spot) {
       0
     }
 }
+
+// ## A point that shows that an edge passes through a cell
+
+// On one axis, an edge is between the cell's sides from `enter / length` of the way along it, until
+// `leave / length`.
+spec data Stretch { enter: Int, leave: Int, length: Int }
+
+spec fn stretch(from: Int, to: Int, low: Int, high: Int) -> Stretch {
+  if from == to { return Stretch { enter: 0, leave: 1, length: 1 } }
+  if from < to {
+    return Stretch { enter: low - from, leave: high - from, length: to - from }
+  }
+
+  Stretch { enter: from - high, leave: from - low, length: from - to }
+}
+
+proof fn stretch_is_between(from: Int, to: Int, low: Int, high: Int, step: Int, scale: Int) {
+  spec part = stretch(from, to, low, high)
+  spec steps = part.length * scale
+
+  require scale > 0, max(from, to) > low, min(from, to) < high
+  require part.enter * scale < step < part.leave * scale
+
+  claim low * steps < from * steps + (to - from) * step < high * steps
+
+  if from < to {
+    prove (low - from) * scale * (to - from)
+      < step * (to - from)
+      < (high - from) * scale * (to - from)
+  } else if from > to {
+    prove (from - high) * scale * (from - to)
+      < step * (from - to)
+      < (from - low) * scale * (from - to)
+  }
+}
+
+proof fn stretches_meet(edge: Edge, cell: Cell) {
+  spec x = stretch(edge.from.x, edge.to.x, cell.west, cell.east)
+  spec y = stretch(edge.from.y, edge.to.y, cell.south, cell.north)
+
+  require cell.west < cell.east, cell.south < cell.north, passes_through(edge, cell)
+
+  claim x.enter * y.length < y.leave * x.length and y.enter * x.length < x.leave * y.length
+
+  prove not is_on_hand(1, edge, cell) and not is_on_hand(-1, edge, cell)
+}
+
+// The middle of what the two stretches share is inside the cell.
+proof fn middle_is_inside(edge: Edge, cell: Cell) {
+  require cell.west < cell.east, cell.south < cell.north, passes_through(edge, cell)
+  claim any at: Fraction {
+    0 <= at.step <= at.steps and is_inside(edge, at.step, at.steps, cell)
+  }
+
+  spec x = stretch(edge.from.x, edge.to.x, cell.west, cell.east)
+  spec y = stretch(edge.from.y, edge.to.y, cell.south, cell.north)
+  prove x.length > 0 and x.enter < x.leave and x.enter < x.length and 0 < x.leave
+  prove y.length > 0 and y.enter < y.leave and y.enter < y.length and 0 < y.leave
+  stretches_meet(edge, cell)
+  spec enter = max(0, max(x.enter * y.length, y.enter * x.length))
+  spec leave = min(x.length * y.length, min(x.leave * y.length, y.leave * x.length))
+  prove enter < leave
+  spec at = Fraction { step: enter + leave, steps: 2 * x.length * y.length }
+  stretch_is_between(edge.from.x, edge.to.x, cell.west, cell.east, at.step, 2 * y.length)
+  stretch_is_between(edge.from.y, edge.to.y, cell.south, cell.north, at.step, 2 * x.length)
+  prove 0 <= at.step <= at.steps and is_inside(edge, at.step, at.steps, cell)
+}
