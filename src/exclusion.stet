@@ -222,13 +222,7 @@ pub proof fn rectangle_holds_its_ground(strip: Outline, a: Point, c: Point, spot
   claim is_in_strip(spot, strip)
 
   spec edges = strip.edges
-  prove edges == [edges[0], edges[1], edges[2], edges[3]]
-  prove edges[0].to == b and edges[1].to == c and edges[2].to == d and edges[3].to == a
   prove crossing(edges[0], spot) == 0 and crossing(edges[2], spot) == 0
   upright_crossing(edges[1], spot)
   upright_crossing(edges[3], spot)
-  prove crossing(edges[1], spot) + crossing(edges[3], spot) != 0 by {
-    cases a.x < c.x
-    cases a.y < c.y
-  }
 }

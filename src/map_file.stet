@@ -101,9 +101,7 @@ pub fn encode(map: RateMap) -> List<u8> {
     put_layer(edit out, layer)
   }
 
-  prove out == map_bytes(packed)
   out.put_be32(crc.crc32(0, out))
-  prove out == file_bytes(packed)
   out
 }
 
@@ -153,9 +151,5 @@ fn put_rows(edit out: List<u8>, rows: [List<u16>]) {
 fn put_words(edit out: List<u8>, words: [u16]) {
   claim out == old out + words_bytes(words)
 
-  for done, word in words {
-    invariant out == old out + words_bytes(words[..done])
-
-    out.put_be16(word)
-  }
+  for word in words { out.put_be16(word) }
 }

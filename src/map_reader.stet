@@ -15,8 +15,6 @@ pub fn decode(file: [u8]) -> RateMap fails Damage {
     every map: RateMap {
       if packing.stands_for(packed, map) { is_writable(packed) }
     }
-  } by {
-    packing.every_packing_fits(packed, map)
   }
 
   packing.unpack(read_file(file)) else fail :bad_row
@@ -46,7 +44,6 @@ fn read_file(file: [u8]) -> PackedMap fails Damage {
 
   if file.be32(end) != crc.crc32(0, file[..end]) { fail :bad_checksum }
   prove file[end..] == be32(crc.crc32_of(0, file[..end]))
-  prove file == file[..end] + file[end..]
   read_map(file[..end]) catch cursor.Error(_) { fail :truncated }
 }
 
@@ -101,7 +98,6 @@ fn read_layers(edit input: Cursor, grid: Grid) -> List<PackedLayer> {
   for done in 0..count {
     invariant found.size == done
       and old input.rest == [count] + found.flat_map(layer_bytes) + input.rest
-    invariant every layer in found { packing.is_well_formed_layer(layer, grid) }
     invariant every layers: List<PackedLayer> {
       if (old input.rest).starts_with(layers_bytes(layers))
           and is_writable(PackedMap { grid, layers }) {
@@ -166,8 +162,6 @@ fn read_rates(edit input: Cursor, max_rate: Rate) -> List<Rate> {
   }
 
   for i in 1..found.size {
-    invariant rate_table.is_rising(found[..i])
-
     if found[i] <= found[i - 1] { fail Damage.bad_table }
   }
 
@@ -191,8 +185,6 @@ fn read_rows(edit input: Cursor, count: CellCount) -> List<List<u16>> {
   offsets = read_offsets(edit input, count + 1)
   prove every rows: List<List<u16>> {
     if rows.size == count and packing.has_short_rows(rows) { are_offsets(offsets_of(rows), rows) }
-  } by {
-    offsets_fit(rows)
   }
 
   if not are_in_place(offsets) { fail Damage.bad_offsets }

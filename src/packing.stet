@@ -36,11 +36,6 @@ pub spec fn has_short_rows(rows: [List<u16>]) -> Bool {
   every row in rows { row.size <= grid.max_cells_across }
 }
 
-pub proof fn every_packing_fits(packed: PackedMap, map: RateMap) {
-  require stands_for(packed, map)
-  claim is_well_formed(packed) and every layer in packed.layers { has_short_rows(layer.rows) }
-}
-
 pub fn pack(map: RateMap) -> PackedMap {
   claim stands_for(result, map)
 
@@ -65,10 +60,6 @@ pub fn unpack(packed: PackedMap) -> RateMap? {
   var layers = List<Layer>()
   for done, layer in packed.layers {
     invariant layers.size == done
-    invariant every i in 0..done { layer_stands_for(packed.layers[i], layers[i]) }
-    invariant every map: RateMap {
-      if stands_for(packed, map) { layers == map.layers[..done] }
-    }
 
     layers.push(try unpack_layer(layer, packed.grid.columns))
   }
@@ -89,21 +80,10 @@ fn unpack_layer(packed: PackedLayer, columns: Size) -> Layer? {
   }
 
   var rows = List<List<Level>>()
-  for done, row in packed.rows {
-    invariant rows.size == done
-    invariant every i in 0..done {
-      runs.cells_of(packed.rows[i]) == rows[i] and rows[i].size == columns
-    }
-
-    invariant every i in 0..done { rows[i].all(level => level < packed.rates.size) }
-
+  for row in packed.rows {
     cells = try runs.to_row(row, columns)
     if cells.any(level => level >= packed.rates.size) { return none }
     rows.push(cells)
-  }
-
-  prove every layer: Layer {
-    if layer_stands_for(packed, layer) { layer.rows == rows }
   }
 
   Layer(packed.product, packed.rates, rows)

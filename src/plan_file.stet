@@ -159,9 +159,6 @@ fn job_for(entry: ProductEntry, zones: [ZoneEntry], outlines: [Outline]) -> Job 
   product = Product { name: entry.name, max_rate: entry.max_rate, bag_kg: entry.bag_kg }
   var job = Job { product, rate_step: entry.rate_step, zones: [] }
   for index, zone in zones {
-    invariant is_job_for(job, entry, zones[..index])
-    invariant every added in job.zones { outlines.has(added.outline) }
-
     rate = zone.rates.get(entry.name) else continue
     job.zones.push(Zone { outline: outlines[index], rate })
   }

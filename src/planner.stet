@@ -80,7 +80,6 @@ pub proof fn some_cell_is_fed(rates: [Rate], cells: [Rate], job: Job, plan: Plan
   spec lowest: List<Rate> = [0, Rate(job.rate_step)]
   prove cells.sum(advised => rate_table.distance(rates, advised))
     <= cells.sum(advised => rate_table.distance(lowest, advised))
-  rate_table.lowest_rate_helps(rates, lowest, cells)
 }
 
 // The advice for each cell that isn't excluded, in this many rows.
@@ -131,11 +130,6 @@ fn make_layer(job: Job, plan: Plan, blocked: [List<Bool>]) -> Layer {
   rates = rate_table.choose(demand, limits)
   spec cells = open_advice(advised, plan, plan.grid.rows)
   proof rate_table.misplaced_is_a_sum(rates, cells, demand)
-  prove every other: List<Rate> {
-    rate_table.misplaced(other, demand) == cells.sum(cell => rate_table.distance(other, cell))
-  } by {
-    rate_table.misplaced_is_a_sum(other, cells, demand)
-  }
 
   Layer(job.product, rates, assign(advised, blocked, rates, plan.grid))
 }
@@ -163,8 +157,6 @@ fn count_demand(advised: [List<Rate>], blocked: [List<Bool>], plan: Plan) -> Lis
 
   var demand = List.filled(rate_table.rate_count, Size(0))
   for row in 0..plan.grid.rows {
-    invariant rate_table.is_demand_of(open_advice(advised, plan, row), demand)
-
     for column, rate in advised[row] {
       invariant rate_table.is_demand_of(
         open_advice(advised, plan, row) + open_in_row(advised, plan, row, column),

@@ -117,8 +117,6 @@ fn Search.new(demand: [Size], permitted: [Rate]) -> Search {
 
   var cells_below: List<Int> = [0], advice_below: List<Int> = [0]
   for rate in 0..rate_count {
-    invariant has_totals(demand, cells_below, advice_below, rate)
-
     cells = demand.get(rate) else 0
     cells_below.push(cells_below[rate] + cells)
     advice_below.push(advice_below[rate] + cells * rate)
@@ -161,7 +159,6 @@ fn Search.best_table(self, count: RateCount) -> List<Rate> {
   var rounds = List<Round>(), least = @error_above(0), highest: Size = 0
   while rounds.size + 1 < count {
     invariant rounds.size < count and @are_rounds(rounds + [round]) and @are_rounds(rounds)
-    invariant highest < @permitted.size and (rounds.size > 0 or highest == 0)
     invariant least == @total(rounds, highest) and @is_floor(least, rounds)
 
     totals = List.filled_by(@permitted.size, i => round.errors[i] + @error_above(@permitted[i]))
@@ -200,7 +197,6 @@ fn Search.table_ending(self, rounds: [Round], highest: Size) -> List<Rate> {
   claim result[result.size - 1] == @permitted[highest]
   claim misplaced(result, @demand) == @total(rounds, highest)
 
-  proof zero_alone(@demand, rate_count)
   round = rounds.last() else return [0]
   var rates = @table_ending(rounds[..rounds.size - 1], round.previous[highest])
   proof nothing_between(@demand, @permitted[highest], rate_count)
@@ -256,10 +252,13 @@ fn Search.solve(
   (best, least) = @best_previous(round, middle, first, last)
   next.errors[middle] = least
   next.previous[middle] = best
+
+  // The lower half needs no candidate above `best`.
   prove every i in from..middle { @has_best_among(round, i, first, best) } by {
     best_never_falls(self, round, middle, best, i, first, last)
   }
 
+  // The upper half needs none below it.
   prove every i in middle + 1..to { @has_best_among(round, i, best, last) } by {
     best_never_falls(self, round, middle, best, i, first, last)
   }

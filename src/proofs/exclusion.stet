@@ -56,12 +56,12 @@ proof fn rays_differ_at_ends(edge: Edge, spot: Spot, cell: Cell) {
   prove cell.west < cell.east and cell.south < cell.north
 
   centre_is_counted(edge, cell)
+
+  // Each ray meets the edge only if the edge is on the east.
   crosses_if_east(edge, spot, cell)
   crosses_if_east(edge, centre_of(cell), cell)
   end_shows_side(edge, edge.from, cell)
   end_shows_side(edge, edge.to, cell)
-  band_is_in_row(edge.from, spot, cell)
-  band_is_in_row(edge.to, spot, cell)
 }
 
 proof fn band_is_in_row(point: Point, spot: Spot, cell: Cell) {
@@ -78,13 +78,6 @@ proof fn end_shows_side(edge: Edge, end: Point, cell: Cell) {
   require cell.west < cell.east, edge.from != edge.to, not passes_through(edge, cell)
   require end == edge.from or end == edge.to
   claim if cell.south < end.y < cell.north { is_east_of(edge, cell) == (end.x >= cell.east) }
-
-  spec dx = edge.to.x - edge.from.x
-  spec dy = edge.to.y - edge.from.y
-  prove side(edge, cell.west, cell.south) == dx * (cell.south - end.y) - dy * (cell.west - end.x)
-  prove side(edge, cell.east, cell.south) == dx * (cell.south - end.y) - dy * (cell.east - end.x)
-  prove side(edge, cell.west, cell.north) == dx * (cell.north - end.y) - dy * (cell.west - end.x)
-  prove side(edge, cell.east, cell.north) == dx * (cell.north - end.y) - dy * (cell.east - end.x)
 }
 
 proof fn crosses_if_east(edge: Edge, spot: Spot, cell: Cell) {
@@ -95,13 +88,11 @@ proof fn crosses_if_east(edge: Edge, spot: Spot, cell: Cell) {
   if north_of(edge.to, spot) == north_of(edge.from, spot) { return }
   band_is_in_row(edge.from, spot, cell)
   band_is_in_row(edge.to, spot, cell)
-  prove reaches_row(edge, cell)
   if edge.west() >= cell.east {
     prove edge.from.x * spot.scale > spot.x and edge.to.x * spot.scale > spot.x
   } else if edge.east() <= cell.west {
     prove edge.from.x * spot.scale < spot.x and edge.to.x * spot.scale < spot.x
   } else {
-    prove is_on_hand(1, edge, cell) or is_on_hand(-1, edge, cell)
     spot_is_on_corners_hand(edge, spot, cell)
   }
 }
@@ -123,7 +114,6 @@ proof fn spot_is_on_corners_hand(edge: Edge, spot: Spot, cell: Cell) {
   spec east = cell.east * spot.scale - spot.x
   spec south = cell.south * spot.scale - spot.y
   spec north = cell.north * spot.scale - spot.y
-  prove turn(edge, spot) == own * spot.scale
   prove side(edge, cell.west, cell.south) * spot.scale == own + dx * south - dy * west
   prove side(edge, cell.east, cell.south) * spot.scale == own + dx * south - dy * east
   prove side(edge, cell.west, cell.north) * spot.scale == own + dx * north - dy * west
@@ -166,11 +156,7 @@ proof fn stretch_is_between(from: Int, to: Int, low: Int, high: Int, step: Int, 
 
   claim low * steps < from * steps + (to - from) * step < high * steps
 
-  if from < to {
-    prove (low - from) * scale * (to - from)
-      < step * (to - from)
-      < (high - from) * scale * (to - from)
-  } else if from > to {
+  if from > to {
     prove (from - high) * scale * (from - to)
       < step * (from - to)
       < (from - low) * scale * (from - to)
@@ -197,14 +183,11 @@ proof fn middle_is_inside(edge: Edge, cell: Cell) {
 
   spec x = stretch(edge.from.x, edge.to.x, cell.west, cell.east)
   spec y = stretch(edge.from.y, edge.to.y, cell.south, cell.north)
-  prove x.length > 0 and x.enter < x.leave and x.enter < x.length and 0 < x.leave
   prove y.length > 0 and y.enter < y.leave and y.enter < y.length and 0 < y.leave
   stretches_meet(edge, cell)
   spec enter = max(0, max(x.enter * y.length, y.enter * x.length))
   spec leave = min(x.length * y.length, min(x.leave * y.length, y.leave * x.length))
-  prove enter < leave
   spec at = Fraction { step: enter + leave, steps: 2 * x.length * y.length }
   stretch_is_between(edge.from.x, edge.to.x, cell.west, cell.east, at.step, 2 * y.length)
   stretch_is_between(edge.from.y, edge.to.y, cell.south, cell.north, at.step, 2 * x.length)
-  prove 0 <= at.step <= at.steps and is_inside(edge, at.step, at.steps, cell)
 }

@@ -8,14 +8,6 @@ spec fn are_offsets(offsets: [u32], rows: [List<u16>]) -> Bool {
     and (every offset in offsets { offset % 2 == 0 })
 }
 
-proof fn offsets_fit(rows: [List<u16>]) {
-  require rows.size <= grid.max_cells_across, packing.has_short_rows(rows)
-  claim are_offsets(offsets_of(rows), rows)
-
-  prove every i in 0..=rows.size { 0 <= size_of(rows[..i]) <= 2 * grid.max_cells_across * i }
-  prove every i in 0..=rows.size { offsets_of(rows)[i] == size_of(rows[..i]) }
-}
-
 proof fn offsets_are_unique(offsets: [u32], rows: [List<u16>]) {
   require are_offsets(offsets, rows)
   claim offsets == offsets_of(rows)

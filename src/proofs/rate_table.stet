@@ -64,12 +64,6 @@ proof fn nothing_between(demand: [Size], rate: Int, end: Int) {
   if end > 0 { nothing_between(demand, rate, end - 1) }
 }
 
-proof fn zero_alone(demand: [Size], end: Int) {
-  claim misplaced_under([0], demand, end) == above(demand, 0, end)
-
-  if end > 0 { zero_alone(demand, end - 1) }
-}
-
 proof fn one_more_rate(rates: [Rate], next: Rate, demand: [Size], end: Int) {
   require rates.size > 0
 
@@ -161,6 +155,8 @@ proof fn best_never_falls(
   claim if i > middle { search.has_best_among(round, i, best, last) }
 
   spec rates = search.permitted
+
+  // A candidate that loses at the middle loses by more on its far side.
   if i < middle {
     prove every j in best + 1..i + 1 { search.via(round, best, i) <= search.via(round, j, i) } by {
       crossed_gaps_cost_less(
@@ -226,17 +222,6 @@ proof fn floor_after(search: Search, rounds: [Round], round: Round, floor: Int, 
   require search.is_floor(floor, rounds), lower <= floor
   require every i in 0..search.permitted.size { lower <= search.total(rounds + [round], i) }
   claim search.is_floor(lower, rounds + [round])
-
-  floor_may_sink(search, rounds, floor, lower)
-}
-
-proof fn floor_may_sink(search: Search, rounds: [Round], floor: Int, lower: Int) {
-  require search.is_floor(floor, rounds), lower <= floor
-  claim search.is_floor(lower, rounds)
-
-  if rounds.size > 0 {
-    floor_may_sink(search, rounds[..rounds.size - 1], floor, lower)
-  }
 }
 
 spec fn is_in_order(rates: [Rate]) -> Bool {
@@ -252,11 +237,7 @@ proof fn table_was_considered(search: Search, rounds: [Round], rates: [Rate], i:
   require 0 <= i < search.permitted.size, search.permitted[i] == rates[rounds.size]
   claim search.total(rounds, i) <= misplaced(rates, search.demand)
 
-  if rounds.is_empty() {
-    prove rates == [0]
-    zero_alone(search.demand, rate_count)
-    return
-  }
+  if rounds.is_empty() { return }
 
   spec lower = rates[..rounds.size]
   prove rates == lower + [search.permitted[i]]
@@ -279,14 +260,10 @@ proof fn floor_holds(search: Search, rounds: [Round], floor: Int, rates: [Rate])
   }
 
   spec ordered = rates.sorted()
-  prove every rate in ordered { rates.has(rate) }
-  prove ordered.has(0)
-  prove search.permitted.has(ordered[rounds.size])
   if search.permitted.find(ordered[rounds.size]) is some(i) {
     table_was_considered(search, rounds, ordered, i)
   }
 
-  prove every rate in rates { ordered.has(rate) }
   more_rates_never_hurt(rates, ordered, search.demand, rate_count)
 }
 
@@ -317,7 +294,6 @@ proof fn one_rate_helps_no_cell(search: Search, rounds: [Round], rates: [Rate], 
   spec more = rates + [rate]
   prove more.has(0) and more[rates.size] == rate
   prove every each in more { search.permitted.has(each) }
-  prove every each in rates { more.has(each) }
   floor_holds(search, rounds, misplaced(rates, search.demand), more)
   more_rates_never_hurt(rates, more, search.demand, rate_count)
 }
@@ -337,29 +313,4 @@ proof fn no_table_is_better(search: Search, rounds: [Round], rates: [Rate], othe
   } by {
     one_rate_helps_no_cell(search, rounds, rates, rate)
   }
-
-  nearer_misplaces_less(rates, other, search.demand, rate_count)
-}
-
-proof fn nearer_misplaces_less(rates: [Rate], other: [Rate], demand: [Size], end: Int) {
-  require every advised in 0..end {
-    cells_at(demand, advised) == 0 or distance(rates, advised) <= distance(other, advised)
-  }
-
-  claim misplaced_under(rates, demand, end) <= misplaced_under(other, demand, end)
-
-  if end > 0 { nearer_misplaces_less(rates, other, demand, end - 1) }
-}
-
-// ## A table that feeds no cell
-
-pub proof fn lowest_rate_helps(rates: [Rate], lowest: [Rate], cells: [Rate]) {
-  require lowest.size == 2, lowest[0] == 0, lowest[1] > 0
-  claim if cells.all(advised => distance(rates, advised) >= advised) {
-    cells.sum(advised => distance(lowest, advised))
-        + (if cells.any(advised => advised >= lowest[1]) { 1 } else { 0 })
-      <= cells.sum(advised => distance(rates, advised))
-  }
-
-  if cells.size > 0 { lowest_rate_helps(rates, lowest, cells[..cells.size - 1]) }
 }
