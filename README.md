@@ -41,7 +41,7 @@ A plan is JSON, like [examples/wheat.json](examples/wheat.json). Lengths are met
 
 An outline is a list of `[east, north]` corners on flat ground, such as UTM, and not degrees. It mustn't cross itself, or go around some ground and then back again. The grid starts at the zones' south-west corner, and is at most 4,096 cells each way.
 
-A cell's advice is the mean of its zones' rates by area, to the nearest kg/ha, and a half is rounded up. (The areas are floats, so a mean that's short of a half by less than 0.00001 kg/ha may be rounded up too.) Each zone is first capped at `max_rate`, and ground outside the zones counts as zero. The table is the one that misplaces the least fertilizer, and each cell gets the rate in it that's nearest to its advice, or the lower of two. The order adds up the written cells exactly, and rounds up once.
+A cell's advice is the mean of its zones' rates by area, to the nearest kg/ha, and a half is rounded up. (The areas are floats, so a mean that's short of a half by less than 0.0001 kg/ha may be rounded up too.) Each zone is first capped at `max_rate`, and ground outside the zones counts as zero. The table is the one that misplaces the least fertilizer, and each cell gets the rate in it that's nearest to its advice, or the lower of two. The order adds up the written cells exactly, and rounds up once.
 
 ## The file
 Numbers are big-endian, and unsigned unless it says otherwise.
@@ -62,19 +62,30 @@ Numbers are big-endian, and unsigned unless it says otherwise.
 | 4 | The CRC-32 of all the bytes before it |
 
 ## What's proved, and what isn't
-**Proved, for every plan as it was read:**
-- In the planned map, no cell is above its product's maximum, every cell's rate is a multiple of the step, and no table has more than `rate_count` rates.
-- A cell gets zero if any point of a strip's outline is inside it, however thin the sliver. It also gets zero if it's found to lie wholly within a strip, but finding those cells is only tested.
-- Given each cell's advice and a table, every other cell is assigned the nearest rate.
-- The number of bags covers the map's cells, and one bag fewer wouldn't.
-- A row's runs expand to the same row.
+**Proved of every file that's saved,** from the JSON that was read to the file's bytes:
+- Every strip, every zone's rates, each product's maximum, step and bag size, the cell size and `rate_count` are used as the JSON gives them. The grid covers every zone that gives a rate.
+- A cell gets zero if any point inside it is on a strip's outline, or is ground that the outline winds around, however thin the sliver. No other cell is counted as excluded.
+- No cell is above its product's maximum, every cell's rate is a multiple of the step, and no table has more than `rate_count` rates.
+- Every cell that isn't excluded gets the table's nearest rate to its advice, or the lower of two. No permitted table would misplace less over those cells. So a product's map can't be all zeros if one of them is advised a whole step, and the maximum allows one. Working out each cell's advice is only tested.
+- It isn't saved until the file system has said that it isn't the plan.
 
-**Checked on every run:** before `write` saves a file, it decodes the bytes, and stops unless they give exactly the planned map. That's what carries the rules above over to the file, and the order is taken from the decoded map.
+**Proved of the file and the order:**
+- Every map is written in the layout above, and reads back as the same map.
+- A file is accepted exactly if it holds a map in that layout, with the right checksum, and decoding never panics. A checksum can't notice all possible damage.
+- When `write` succeeds, it has printed just the order for the cells in the file that it saved. When `show` succeeds, its output ends with the order for the cells in the file that it read. When it refuses a file, it prints no order.
+- Each product's number of bags covers its cells, and one bag fewer wouldn't.
+
+**Where the proofs stop:** they rely on Stet's own claims about JSON, CRC-32 and files. They don't say that a good plan is accepted, or that a run finishes without a panic or running out of memory.
+
+**Also checked on every run:** before `write` saves a file, it decodes the bytes, and stops unless they give exactly the planned map.
 
 **Only tested:**
-- Which cells lie within a strip, and each cell's advice, against plain polygon clipping. The advice uses floats.
-- That the table is the best one, against trying them all.
-- Reading the plan, the file's layout, refusing damaged files, and the printed text.
-- That a crash or a full disk leaves the old file or the new one, and that the plan isn't overwritten.
+- Each cell's advice and its rounding, against plain polygon clipping. The advice uses floats.
+- Which plans are accepted or refused, and the warnings. Outlines that go over their own edges are tested against a flood fill.
+- That the grid is the smallest that starts at the zones' south-west corner.
+- That of equally good tables, one with the fewest rates is chosen, against trying them all.
+- That the claims' layout is the one above, against a file that was worked by hand, and that any flipped bit or lost ending in that file is noticed.
+- The text map and its legend, the command line and the exit codes.
+- That a crash or a full disk leaves the old file or the new one, and that the plan isn't overwritten through a link.
 
 A 400 ha field in 6 m cells, with three products and 200 zones of 200 corners, takes about a second. The largest grid, with 1,000 such zones and 50 strips, takes about 25 seconds. Hundreds of large zones that all overlap each other can take minutes.

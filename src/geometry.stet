@@ -56,7 +56,6 @@ pub table BadOutline | message: Str {
   undoes_itself      | "the outline goes around some ground and back again, which leaves that ground out"
 }
 
-// Joins each corner to the next, and the last to the first. Repeats of a corner are ignored.
 pub spec fn edges_of(corners: [Point]) -> [Edge] { edges_before(corners, corners.size) }
 
 spec fn edges_before(corners: [Point], end: Int) -> [Edge] {
@@ -65,6 +64,7 @@ spec fn edges_before(corners: [Point], end: Int) -> [Edge] {
     .filter(edge => edge.from != edge.to)
 }
 
+// Joins each corner to the next, and the last to the first. Repeats of a corner are ignored.
 pub fn Outline.new(corners: [Point]) -> Outline {
   claim if succeeds { result.edges == edges_of(corners) }
 
