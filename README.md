@@ -63,7 +63,7 @@ Numbers are big-endian, and unsigned unless it says otherwise.
 
 ## What's proved, and what isn't
 **Proved of every file that's saved,** from the JSON that was read to the file's bytes:
-- Every strip, every zone's rates, each product's maximum, step and bag size, the cell size and `rate_count` are used as the JSON gives them. The grid covers every zone that gives a rate.
+- Every strip, every zone's rates, each product's maximum, step and bag size, the cell size and `rate_count` reach the planner as the JSON gives them. The grid covers every zone that gives a rate.
 - A cell gets zero if any point inside it is on a strip's outline, or is ground that the outline winds around, however thin the sliver. No other cell is counted as excluded.
 - No cell is above its product's maximum, every cell's rate is a multiple of the step, and no table has more than `rate_count` rates.
 - Every cell that isn't excluded gets the table's nearest rate to its advice, or the lower of two. No permitted table would misplace less over those cells. So a product's map can't be all zeros if one of them is advised a whole step, and the maximum allows one. Working out each cell's advice is only tested.
