@@ -66,6 +66,14 @@ test "the plan is never overwritten" with scenarios {
   })
 }
 
+test "a second plan in the map's place isn't overwritten, as with `write *.json`" with scenarios {
+  with_tool(() => {
+    expect run_command("write small wheat")
+      == failure(2, "wheat: this isn't a rate map, so it won't be replaced")
+    expect read_file("wheat") == wheat
+  })
+}
+
 test "a damaged map gives no order" with scenarios {
   with_tool(() => {
     expect run_command("show small") == failure(1, "small: this isn't a rate map")

@@ -35,6 +35,7 @@ ln -s plan.json link
 expect_exit 2 "$PROGRAM" write plan.json link
 expect_text err 'would overwrite the plan'
 expect_exit 1 "$PROGRAM" write map plan.json
+cat plan.json | expect_exit 2 "$PROGRAM" write /dev/stdin plan.json
 cmp plan.json original.json
 
 expect_exit 2 "$PROGRAM" write plan.json missing/map
