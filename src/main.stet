@@ -28,6 +28,16 @@ claim before io.save(path, _, _) {
   every io.read(input, _) returned _ { io.is_same_file(input, path) returned false }
 }
 
+// Nothing is saved over a file until it's been seen to be empty, or to start as a rate map does.
+claim before io.save(path, _, _) {
+  any io.stat(checked) returned found { checked == path and (found?.size else 0) == 0 }
+    or any io.open(opened) returned old_file {
+      opened == path and any io.File.read_exact(file, at, _) returned start {
+        file.name == old_file.name and at == 0 and start is some(bytes) and bytes == "FRM1".bytes
+      }
+    }
+}
+
 claim never uses files except [files.read, io.save]
 
 // Turns an adviser's zones into a fertilizer spreader's rate map.

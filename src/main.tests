@@ -74,6 +74,23 @@ test "a second plan in the map's place isn't overwritten, as with `write *.json`
   })
 }
 
+test "a file is replaced exactly if it's empty or starts as a map does, however damaged" (
+  rest: List<u8>,
+) with scenarios {
+  was = concat([each("", "FRM", "FRM1"), rest])
+  with_tool(() => {
+    expect run_command("write small fresh").exit_code == 0
+    write_file("map", was)
+    run = run_command("write small map")
+    if was.is_empty() or was.starts_with("FRM1") {
+      expect run.exit_code == 0 and read_file_bytes("map") == read_file_bytes("fresh")
+    } else {
+      expect run == failure(2, "map: this isn't a rate map, so it won't be replaced")
+      expect read_file_bytes("map") == was
+    }
+  })
+}
+
 test "a damaged map gives no order" with scenarios {
   with_tool(() => {
     expect run_command("show small") == failure(1, "small: this isn't a rate map")
