@@ -17,7 +17,7 @@ SPEC.md is a short brief. These are the readings that were chosen where it would
 4. Every other cell gets the table's nearest rate to what my adviser asked for there.
 5. The order is worked out from the cells in the file, and rounded once. It's never short, and never a whole unit too much.
 6. The file reads back as the map that was made, and a damaged file is refused.
-7. A run that fails never leaves me half a file, and never overwrites my plan.
+7. A run that fails never leaves me half a file, and no run overwrites a plan of mine.
 
 ## Other rules
 - A plan is refused if it has an unknown field, names a product twice, gives a rate for a product that isn't listed, or has no zone or no product.
@@ -26,5 +26,5 @@ SPEC.md is a short brief. These are the readings that were chosen where it would
 - A coordinate has to be within 20,000 km of zero. A product's name is 1 to 255 bytes with no control characters, and a bag is 1 to 65,535 kg.
 - `write` warns, and goes on, if a zone's advice is above the maximum, or if a strip is wholly to one side of the grid.
 - Excluded cells have no say in the choice of the table. Of equally good tables, one with the fewest rates is chosen.
-- `write` replaces a map that's already there. It prints the order after it has saved the map.
+- `write` replaces a file that's already there only if it's empty or starts with `FRM1`. So a map that's damaged in those bytes has to be removed by hand. It prints the order after it has saved the map.
 - The text map shows an excluded cell like any other that gets zero, since the file doesn't tell them apart.

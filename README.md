@@ -26,7 +26,7 @@ The second prints [examples/wheat.txt](examples/wheat.txt), where the gap is a b
       urea: 20 bags of 25 kg (500 kg)
       potash: 228 kg
 
-The exit code is 1 for a plan or a map that's refused, and 2 for a wrong command line or a file that can't be read or written.
+The exit code is 1 for a plan or a map that's refused, and 2 for a wrong command line or a file that can't be read or written. `write` replaces an old map, but not a file that holds anything else.
 
 ## The plan
 A plan is JSON, like [examples/wheat.json](examples/wheat.json). Lengths are metres with at most two decimals, and rates are whole kg/ha up to 65,535.
@@ -67,7 +67,7 @@ Numbers are big-endian, and unsigned unless it says otherwise.
 - A cell gets zero if any point inside it is on a strip's outline, or is ground that the outline winds around, however thin the sliver. No other cell is counted as excluded.
 - No cell is above its product's maximum, every cell's rate is a multiple of the step, and no table has more than `rate_count` rates.
 - Every cell that isn't excluded gets the table's nearest rate to its advice, or the lower of two. No permitted table would misplace less over those cells. So a product's map can't be all zeros if one of them is advised a whole step, and the maximum allows one. Working out each cell's advice is only tested.
-- It isn't saved until the file system has said that it isn't the plan.
+- It isn't saved until the file system has said that it isn't the plan, and that any file in its place is empty or starts as a rate map does.
 
 **Proved of the file and the order:**
 - Every map is written in the layout above, and reads back as the same map.

@@ -52,7 +52,8 @@ Options is cli.Cli { command as "COMMAND" }
 // An input that was read but can't be used.
 data Refusal { message: Text }
 
-data SameFile {}
+// A reason not to save the map where the command line asks.
+data WrongPlace { message: Text }
 
 fn write(plan_path: Path, map_path: Path) {
   // It saves the map, and all that it prints is the order for the cells in that file.
@@ -65,14 +66,29 @@ fn write(plan_path: Path, map_path: Path) {
   }
 
   source = io.read(plan_path)
-  if io.is_same_file(plan_path, map_path) { fail SameFile {} }
+  if io.is_same_file(plan_path, map_path) {
+    fail WrongPlace { message: "the map would overwrite the plan" }
+  }
+
   reading = plan_file.read(source) catch e {
     fail Refusal { message: "{plan_path.display()}: {e.message}" }
+  }
+
+  if not is_replaceable(map_path) {
+    fail WrongPlace {
+      message: "{map_path.display()}: this isn't a rate map, so it won't be replaced",
+    }
   }
 
   for warning in reading.warnings { io.print_error("ratemap: warning: {warning}") }
   written = save_map(reading.plan, map_path)
   io.with_stdout(print => print(report.order(written)))
+}
+
+// A map can be made again, even a damaged one, but any other file may be the farmer's only copy.
+fn is_replaceable(path: Path) -> Bool {
+  found = io.stat(path) else return true
+  found.size == 0 or io.open(path).read_exact(0, map_file.magic.size) == map_file.magic.bytes
 }
 
 // Returns the map as it reads back from the saved bytes, so the order counts just what was written.
@@ -134,7 +150,7 @@ fn main() -> u8 {
   run(options.command) catch e {
     return match e {
       Refusal(refusal) => io.report(1, "ratemap: {system.unquoted_line(refusal.message)}")
-      SameFile(_) => io.report(2, "ratemap: the map would overwrite the plan")
+      WrongPlace(place) => io.report(2, "ratemap: {system.unquoted_line(place.message)}")
       io.Error(error) => io.report(2, "ratemap: {error}")
     }
   }

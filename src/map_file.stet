@@ -10,7 +10,7 @@ import ./packing { PackedLayer, PackedMap }
 import ./rate_map { BagSize, Product, ProductName, RateMap, is_table }
 import ./rate_table { max_rates }
 
-const magic = "FRM1"
+pub const magic = "FRM1"
 
 pub table Damage | message: Str {
   not_a_map      | "this isn't a rate map"
