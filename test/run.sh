@@ -42,3 +42,7 @@ expect_exit 2 "$PROGRAM" write plan.json missing/map
 expect_text err 'no such file or folder'
 expect_exit 1 "$PROGRAM" show plan.json
 expect_text err "isn't a rate map"
+
+# What's printed would be mixed into the map, or lost.
+expect_exit 2 "$PROGRAM" write plan.json /dev/stdout
+expect_text err 'would be mixed'
