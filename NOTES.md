@@ -27,4 +27,5 @@ SPEC.md is a short brief. These are the readings that were chosen where it would
 - `write` warns, and goes on, if a zone's advice is above the maximum, or if a strip is wholly to one side of the grid.
 - Excluded cells have no say in the choice of the table. Of equally good tables, one with the fewest rates is chosen.
 - `write` replaces a file that's already there only if it's empty or starts with `FRM1`. So a map that's damaged in those bytes has to be removed by hand. It prints the order after it has saved the map.
+- `write` refuses to save the map to a file or a pipe that it also prints to, such as /dev/stdout. To see the order without keeping a map, name /dev/null.
 - The text map shows an excluded cell like any other that gets zero, since the file doesn't tell them apart.

@@ -74,6 +74,10 @@ fn write(plan_path: Path, map_path: Path) {
     fail Refusal { message: "{plan_path.display()}: {e.message}" }
   }
 
+  if is_printed_to(map_path) {
+    fail WrongPlace { message: "the map would be mixed up with what's printed" }
+  }
+
   if not is_replaceable(map_path) {
     fail WrongPlace {
       message: "{map_path.display()}: this isn't a rate map, so it won't be replaced",
@@ -83,6 +87,13 @@ fn write(plan_path: Path, map_path: Path) {
   for warning in reading.warnings { io.print_error("ratemap: warning: {warning}") }
   written = save_map(reading.plan, map_path)
   io.with_stdout(print => print(report.order(written)))
+}
+
+// A device such as /dev/null keeps no file, so sharing one does no harm.
+fn is_printed_to(path: Path) -> Bool {
+  found = io.stat(path) else return false
+  found.kind != :char_device
+    and (io.is_same_file(path, "/dev/stdout") or io.is_same_file(path, "/dev/stderr"))
 }
 
 // A map can be made again, even a damaged one, but any other file may be the farmer's only copy.
