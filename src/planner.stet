@@ -40,11 +40,17 @@ spec fn is_excluded(plan: Plan, column: Int, row: Int) -> Bool {
     and any strip in plan.strips { exclusion.overlaps(strip, plan.grid, column, row) }
 }
 
-// A map of zeros would be safe. So this says what the cells that aren't excluded do get.
+// A map of zeros would be safe. So this says what the cells that aren't excluded do get: the
+// nearest rate in the best table.
 pub spec fn follows_advice(map: RateMap, plan: Plan) -> Bool {
-  map.layers.size == plan.jobs.size and every i in 0..plan.jobs.size {
-    is_nearest_everywhere(map.layers[i], advice_for(plan.jobs[i], plan.grid), plan)
-  }
+  map.layers.size == plan.jobs.size
+    and every i in 0..plan.jobs.size { layer_follows_advice(map.layers[i], plan.jobs[i], plan) }
+}
+
+spec fn layer_follows_advice(layer: Layer, job: Job, plan: Plan) -> Bool {
+  advised = advice_for(job, plan.grid)
+  is_nearest_everywhere(layer, advised, plan)
+    and is_best_table(layer.rates, open_advice(advised, plan, plan.grid.rows), job, plan)
 }
 
 spec fn is_nearest_everywhere(layer: Layer, advised: [List<Rate>], plan: Plan) -> Bool {
@@ -116,13 +122,7 @@ pub fn make_map(plan: Plan) -> RateMap {
 fn make_layer(job: Job, plan: Plan, blocked: [List<Bool>]) -> Layer {
   proved require marks_excluded(blocked, plan)
   claim is_safe_layer(result, job, plan)
-  claim is_nearest_everywhere(result, advice_for(job, plan.grid), plan)
-  claim is_best_table(
-    result.rates,
-    open_advice(advice_for(job, plan.grid), plan, plan.grid.rows),
-    job,
-    plan,
-  )
+  claim layer_follows_advice(result, job, plan)
 
   advised = advice_for(job, plan.grid)
   limits = Limits { max_rate: job.product.max_rate, step: job.rate_step, count: plan.rate_count }
