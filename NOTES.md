@@ -4,9 +4,12 @@
 SPEC.md is a short brief. These are the readings that were chosen where it would matter most if the owner meant something else.
 
 - **What does a cell get when it overlaps several zones, or hangs over the field's edge?** The mean of their rates, weighted by area, with ground outside every zone counted as zero. So an edge cell gets less than its zone's rate, and a cell that only grazes the field doesn't spread a full dose beyond it.
-- **What if zones overlap each other?** The later one in the plan wins, so an island can be drawn on top of the zone around it.
+- **What if zones overlap each other?** The later one in the plan wins, so an island can be drawn on top of the zone around it. If the whole field is listed last, it hides every island, even one with a rate of zero, and there's no warning.
 - **Does a cell that only touches a strip overlap it?** No. Sharing a side or a corner isn't an overlap, but any sliver is. No margin is added for drift, so that has to be drawn into the strip.
 - **What if an outline goes around some ground and then back again?** The plan is refused. It could mean that the ground is in or that it's out, and a wrong guess would fertilize a strip.
+- **What if an outline crosses itself exactly at one of its corners?** It's accepted, as two parts that touch. So the strip `[[0,0],[40,0],[20,15],[0,30],[40,30]]` protects two triangles, and the ground beside them is fertilized, though the same bow tie without its middle corner is refused. Refusing it would catch a few more corners in the wrong order, but also some outlines that were meant.
+- **Does a strip's line with no width exclude anything?** Yes. A cell gets zero if a spike, or a link between two parts, passes through it, though they share no area. That errs toward spreading nothing. Parts that are listed as separate strips need no link.
+- **Should a product that ends up with nothing anywhere get a warning?** It gets none, and its order is 0 kg. That happens if no zone gives it a rate, or if its `rate_step` is above its `max_rate`.
 - **What is a "whole unit", and which way is it rounded?** A bag of the product, or a kilogram if the plan gives no bag size. It's rounded up, so that the farmer doesn't run short.
 - **Is zero one of the spreader's handful of rates?** Yes, it always takes one place in the table.
 

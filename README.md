@@ -39,7 +39,7 @@ A plan is JSON, like [examples/wheat.json](examples/wheat.json). Lengths are met
 | `zones` | Each has an `outline`, `rates` by product name, and perhaps a `name`. Where zones overlap, the last one that gives a rate for the product wins. |
 | `excluded` | Each has an `outline`, and perhaps a `name`. Write `[]` if there are none. |
 
-An outline is a list of `[east, north]` corners on flat ground, such as UTM, and not degrees. It mustn't cross itself, or go around some ground and then back again. The grid starts at the zones' south-west corner, and is at most 4,096 cells each way.
+An outline is a list of `[east, north]` corners on flat ground, such as UTM, and not degrees. It mustn't cross itself, or go around some ground and then back again. A crossing that's exactly at a corner isn't noticed, so look at the strips in the text map. The grid starts at the zones' south-west corner, and is at most 4,096 cells each way.
 
 A cell's advice is the mean of its zones' rates by area, to the nearest kg/ha, and a half is rounded up. (The areas are floats, so a mean that's short of a half by less than 0.0001 kg/ha may be rounded up too.) Each zone is first capped at `max_rate`, and ground outside the zones counts as zero. The table is the one that misplaces the least fertilizer, and each cell gets the rate in it that's nearest to its advice, or the lower of two. The order adds up the written cells exactly, and rounds up once.
 
@@ -86,6 +86,7 @@ Numbers are big-endian, and unsigned unless it says otherwise.
 - That of equally good tables, one with the fewest rates is chosen, against trying them all.
 - That the claims' layout is the one above, against a file that was worked by hand, and that any flipped bit or lost ending in that file is noticed.
 - The text map and its legend, the command line and the exit codes.
-- That a crash or a full disk leaves the old file or the new one, and that the plan isn't overwritten through a link.
+- That a crash or a full disk leaves the old file or the new one. On a FAT or exFAT disk, as most memory sticks are, a power cut during the save can lose both.
+- That the plan isn't overwritten through a link, and that the map is never mixed with what's printed.
 
-A 400 ha field in 6 m cells, with three products and 200 zones of 200 corners, takes about a second. The largest grid, with 1,000 such zones and 50 strips, takes about 25 seconds. Hundreds of large zones that all overlap each other can take minutes.
+A 400 ha field in 6 m cells, with three products and 200 zones of 200 corners, takes about a second. The largest grid, with 1,000 such zones and 50 strips, takes about 25 seconds. Two kinds of plan take a minute or two: 600 large zones that all overlap each other, and 300 strips that each run the length of the largest grid. Memory is about 32 MB for each product on the largest grid.
