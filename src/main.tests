@@ -59,6 +59,50 @@ test "a strip that goes around and back again is refused" with scenarios {
   })
 }
 
+// The plan for a field of 40 by 30 m, in 10 m cells.
+fn field_plan(
+  zones: [Str],
+  strips: [Str] = [],
+  products: Str = `{"name": "urea", "max_rate": 200}`,
+) -> Text {
+  """
+    \{"cell_size": 10, "rate_count": 4, "products": [{products}],
+     "zones": [{zones.join(",")}], "excluded": [{strips.join(",")}]}
+    """
+}
+
+const whole_field =
+  `{"name": "field", "rates": {"urea": 100}, "outline": [[0,0],[40,0],[40,30],[0,30]]}`
+
+fn write_plan(plan: Str) -> CommandResult {
+  write_file("plan", plan)
+  run_command("write plan map")
+}
+
+test "a bow tie that crosses at a corner is refused, as a strip or as a zone" with scenarios {
+  reason = "the outline crosses itself, so check the order of its corners"
+  brook = `{"name": "brook", "outline": [[0,0],[40,0],[20,15],[0,30],[40,30]]}`
+  zone = `{"rates": {"urea": 100}, "outline": [[0,0],[40,0],[20,15],[0,30],[40,30],[20,15]]}`
+  with_tool(() => {
+    expect write_plan(field_plan([whole_field], [brook]))
+      == failure(1, "plan: excluded[0] \"brook\": {reason}")
+    expect write_plan(field_plan([zone])) == failure(1, "plan: zones[0]: {reason}")
+    expect read_file("map") is none
+  })
+}
+
+test "parts that touch and go the same way are accepted, and so is a keyhole" with scenarios {
+  ponds = `{"outline": [[0,0],[40,0],[20,15],[40,30],[0,30],[20,15]]}`
+  margin =
+    `{"outline": [[0,0],[40,0],[40,30],[0,30],[0,0],[10,10],[10,20],[30,20],[30,10],[10,10]]}`
+  with_tool(() => {
+    expect write_plan(field_plan([whole_field], [ponds]))
+      == CommandResult { stdout: "Order\n  urea: 2 kg\n" }
+    expect write_plan(field_plan([whole_field.replace("100", "150")], [margin]))
+      == CommandResult { stdout: "Order\n  urea: 3 kg\n" }
+  })
+}
+
 test "the plan is never overwritten" with scenarios {
   with_tool(() => {
     expect run_command("write small ./small") == failure(2, "the map would overwrite the plan")
