@@ -52,3 +52,78 @@ test "the sweep finds a crossing if any pair of edges has one" (ends: List<[Smal
   edges = ends.map(n => Edge { from: Point { x: n[0], y: n[1] }, to: Point { x: n[2], y: n[3] } })
   expect has_crossing(edges) == edges.any(a => edges.any(b => a.separates(b) and b.separates(a)))
 }
+
+// The rest is a plain model of the rule on crossings, for outlines with a few small corners.
+type Corner = (Int, Int)
+
+fn turn(a: Corner, b: Corner, c: Corner) -> Int {
+  ((b.0 - a.0) * (c.1 - a.1) - (b.1 - a.1) * (c.0 - a.0)).sign()
+}
+
+fn sides(corners: [Corner]) -> List<(Corner, Corner)> {
+  List.filled_by(corners.size, i => (corners[i], corners[(i + 1) % corners.size]))
+}
+
+fn crosses_between_corners(corners: [Corner]) -> Bool {
+  all = sides(corners)
+  all.any(((a, b)) => {
+    all.any(((c, d)) => turn(a, b, c) * turn(a, b, d) < 0 and turn(c, d, a) * turn(c, d, b) < 0)
+  })
+}
+
+// This looks north from the spot, where the code looks east. It's none on the outline itself.
+fn winding_at(spot: Corner, ring: [(Corner, Corner)]) -> Int? {
+  var winding = 0
+  for (a, b) in ring {
+    if turn(a, b, spot) == 0 and min(a, b) <= spot <= max(a, b) { return none }
+    if b.0 <= spot.0 < a.0 and turn(a, b, spot) > 0 { winding += 1 }
+    if a.0 <= spot.0 < b.0 and turn(a, b, spot) < 0 { winding -= 1 }
+  }
+
+  winding
+}
+
+// Each patch of ground holds a triangle of corners, whose centre is on thirds of a centimetre.
+fn is_wound_both_ways(corners: [Corner], size: Int) -> Bool {
+  ring = sides(corners.map(((x, y)) => (3 * x, 3 * y)))
+  var ways = Set<Int>()
+  for x in 1..3 * size {
+    for y in 1..3 * size {
+      _ = ways.add((winding_at((x, y), ring) else continue).sign())
+    }
+  }
+
+  ways.has(1) and ways.has(-1)
+}
+
+fn is_said_to_cross(corners: [Corner]) -> Bool {
+  _ = outline(corners) catch problem { return problem is :crosses_itself }
+  false
+}
+
+test "of all outlines of up to six corners on a 3 by 3 lattice, just the right ones cross" {
+  for number in 0..Int(9).pow(6) {
+    places = List.filled_by(6, i => number / Int(9).pow(i) % 9)
+    if places[0] != places.min() { continue }  // It's the same ring, from another corner.
+    corners = places.map(place => (place % 3, place / 3))
+    crosses = crosses_between_corners(corners) or is_wound_both_ways(corners, 2)
+    if is_said_to_cross(corners) != crosses { panic("{corners} is misjudged") }
+  }
+}
+
+type Line = Int where 0 <= it <= 4
+
+test "an outline that only meets itself at corners is refused exactly if it goes both ways" (
+  stops: [(Line, Line); 24],
+) {
+  var corners = List<Corner>()
+  for (x, y) in stops {
+    corners.push((x, y))
+    if crosses_between_corners(corners) { _ = corners.pop() }
+
+    // Stretching it to the ends of the earth changes nothing.
+    expected = is_wound_both_ways(corners, 4)
+    far = corners.map(((a, b)) => ((a - 2) * max_coordinate / 2, (b - 2) * max_coordinate / 2))
+    expect is_said_to_cross(corners) == expected and is_said_to_cross(far) == expected
+  }
+}
