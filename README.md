@@ -39,7 +39,11 @@ A plan is JSON, like [examples/wheat.json](examples/wheat.json). Lengths are met
 | `zones` | Each has an `outline`, `rates` by product name, and perhaps a `name`. Where zones overlap, the last one that gives a rate for the product wins. |
 | `excluded` | Each has an `outline`, and perhaps a `name`. Write `[]` if there are none. |
 
-An outline is a list of `[east, north]` corners on flat ground, such as UTM, and not degrees. It mustn't cross itself, or go around some ground and then back again. A crossing that's exactly at a corner isn't noticed, so look at the strips in the text map. The grid starts at the zones' south-west corner, and is at most 4,096 cells each way.
+An outline is a list of `[east, north]` corners on flat ground, such as UTM, and not degrees. It mustn't go around some ground and then back again, or cross itself. It counts as crossing itself if two edges cross between their corners, or if it goes clockwise around some of its inside ground and anticlockwise around some other. So parts that touch or are linked have to be drawn the same way, or listed separately. Spikes are accepted, and so are keyholes, whose holes aren't inside ground.
+
+A crossing that's exactly at a corner is still let through if all the inside ground goes one way. That can be a spike or a link that crosses an edge, or a loop within the outline's own ground. Such a loop is inside if it goes the same way as the outline, and is a hole if it goes the other way.
+
+The grid starts at the zones' south-west corner, and is at most 4,096 cells each way.
 
 A cell's advice is the mean of its zones' rates by area, to the nearest kg/ha, and a half is rounded up. (The areas are floats, so a mean that's short of a half by less than 0.0001 kg/ha may be rounded up too.) Each zone is first capped at `max_rate`, and ground outside the zones counts as zero. The table is the one that misplaces the least fertilizer, and each cell gets the rate in it that's nearest to its advice, or the lower of two. The order adds up the written cells exactly, and rounds up once.
 
@@ -81,7 +85,7 @@ Numbers are big-endian, and unsigned unless it says otherwise.
 
 **Only tested:**
 - Each cell's advice and its rounding, against plain polygon clipping. The advice uses floats.
-- Which plans are accepted or refused, and the warnings. Outlines that go over their own edges are tested against a flood fill.
+- Which plans are accepted or refused, and the warnings. Outlines that go over their own edges are tested against a flood fill, and those that go both ways against sampling all of their ground.
 - That the grid is the smallest that starts at the zones' south-west corner.
 - That of equally good tables, one with the fewest rates is chosen, against trying them all.
 - That the claims' layout is the one above, against a file that was worked by hand, and that any flipped bit or lost ending in that file is noticed.

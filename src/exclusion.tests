@@ -48,11 +48,13 @@ test "a keyhole's hole isn't in the strip, unless it's drawn the same way around
   expect picture([outline(outer[..] + hole.reversed())]) == "#### #### #### ####"
 }
 
-test "a strip that goes around twice, or each way around a part, protects it all" {
+test "a strip that goes around twice, or around two parts that touch, protects it all" {
   square = [(200, 200), (400, 200), (400, 400), (200, 400)]
   expect picture([outline(square[..] + square)]) == "..## ..## .... ...."
+  other = [(200, 200), (0, 200), (0, 0), (200, 0)]
+  expect picture([outline(square[..] + other)]) == "..## ..## ##.. ##.."
   clockwise = [(200, 200), (200, 0), (0, 0), (0, 200)]
-  expect picture([outline(square[..] + clockwise)]) == "..## ..## ##.. ##.."
+  expect outline(square[..] + clockwise) fails :crosses_itself
 }
 
 // The model is a walk along the sides of the four by four cells, which goes east or west and then

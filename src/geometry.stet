@@ -41,7 +41,7 @@ fn Edge.separates(self, other: Edge) -> Bool {
   @side_of(other.from.x, other.from.y).sign() * @side_of(other.to.x, other.to.y).sign() < 0
 }
 
-// A closed ring of edges, in either direction. It may touch itself.
+// A closed ring of edges, which goes the same way around all of its inside. It may touch itself.
 pub type Outline { pub readonly edges: List<Edge> }
   claim every edge in @edges { edge.from != edge.to }
   claim is_chain(@edges) and @edges.size > 0 and @edges[@edges.size - 1].to == @edges[0].from
@@ -90,6 +90,7 @@ pub fn Outline.new(corners: [Point]) -> Outline {
   if has_crossing(edges) { fail BadOutline.crosses_itself }
 
   passes = count_passes(edges)
+  if goes_both_ways(passes) { fail BadOutline.crosses_itself }
   if has_undone_loop(edges, passes) { fail BadOutline.undoes_itself }
   if passes.all((_, count) => count == 0) { fail BadOutline.no_area }
   Outline { edges }
@@ -129,6 +130,29 @@ fn count_passes(edges: [Edge]) -> Map<Edge, Int> {
 
 fn Point.order(self) -> (Coordinate, Coordinate) { (@y, @x) }
 
+// Whether the outline goes clockwise around some ground and anticlockwise around some other, as a
+// bow tie does that crosses at a corner. Every patch of inside ground has a piece for its east
+// side, and no pieces cross, so it's enough to look just west of the middle of each.
+fn goes_both_ways(passes: Map<Edge, Int>) -> Bool {
+  var sides = passes.entry_list().filter(side => side.key.from.y != side.key.to.y)
+  sides.sort_by(side => side.key.south())
+  var windings = sides.map(side => side.value)
+  for i, side in sides {
+    for j in i + 1..sides.size {
+      other = sides[j]
+      if other.key.south() >= side.key.north() { break }
+      windings[i] += other.value * other.key.turns_around(side.key)
+      windings[j] += side.value * side.key.turns_around(other.key)
+    }
+  }
+
+  windings.any(winding => winding > 0) and windings.any(winding => winding < 0)
+}
+
+fn Edge.turns_around(self, piece: Edge) -> Int {
+  @turns_around_middle((piece.from.x, piece.from.y), (piece.to.x, piece.to.y))
+}
+
 // A piece that's drawn there and back bounds nothing. That's harmless if it leads to a hole, to
 // another part or to nowhere. But if it closes a loop, with nothing inside on either hand, then
 // ground that looks fenced in wouldn't count.
@@ -143,9 +167,7 @@ fn has_undone_loop(edges: [Edge], passes: Map<Edge, Int>) -> Bool {
   }
 
   for piece in retraced {
-    from = (Int(piece.from.x), Int(piece.from.y))
-    to = (Int(piece.to.x), Int(piece.to.y))
-    if edges.sum(edge => edge.turns_around_middle(from, to)) != 0 { continue }
+    if edges.sum(edge => edge.turns_around(piece)) != 0 { continue }
     if not joined.union(numbers[piece.from], numbers[piece.to]) { return true }
   }
 

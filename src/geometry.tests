@@ -46,6 +46,23 @@ test "an outline may go there and back to reach another part, or to no purpose" 
   expect outline(pond[..] + [(9, 9)]) succeeds
 }
 
+test "linked parts that are drawn opposite ways count as crossing, whatever else is wrong" {
+  pond = [(0, 0), (9, 0), (9, 9), (0, 9), (0, 0)]
+  both = pond[..] + [(-5, -1), (-9, -9), (-9, -1), (-5, -1), (0, 0)]
+  expect outline(both) fails :crosses_itself
+
+  undone = [(-1, 9), (-5, 9), (0, 0), (-5, 9), (-1, 9)]
+  expect outline(pond[..] + undone) fails :undoes_itself
+  expect outline(both[..] + undone) fails :crosses_itself
+}
+
+test "a crossing at a corner is let through if all the inside ground goes one way" {
+  curl = [(0, 0), (9, 0), (9, 9), (5, 9), (3, 5), (7, 5), (5, 9), (0, 9)]
+  spike = [(0, 0), (9, 0), (9, 5), (9, 9), (0, 9), (0, 5), (9, 5), (12, 5), (9, 5), (0, 5)]
+  expect outline(curl) succeeds
+  expect outline(spike) succeeds
+}
+
 type Small = Int where 0 <= it <= 5
 
 test "the sweep finds a crossing if any pair of edges has one" (ends: List<[Small; 4]>) {
@@ -102,13 +119,16 @@ fn is_said_to_cross(corners: [Corner]) -> Bool {
 }
 
 test "of all outlines of up to six corners on a 3 by 3 lattice, just the right ones cross" {
+  var misjudged = List<List<Corner>>()
   for number in 0..Int(9).pow(6) {
     places = List.filled_by(6, i => number / Int(9).pow(i) % 9)
     if places[0] != places.min() { continue }  // It's the same ring, from another corner.
     corners = places.map(place => (place % 3, place / 3))
     crosses = crosses_between_corners(corners) or is_wound_both_ways(corners, 2)
-    if is_said_to_cross(corners) != crosses { panic("{corners} is misjudged") }
+    if is_said_to_cross(corners) != crosses { misjudged.push(corners) }
   }
+
+  expect misjudged.first() is none
 }
 
 type Line = Int where 0 <= it <= 4
