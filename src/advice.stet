@@ -6,13 +6,11 @@
 // cell's total is a sum of trapezoids. These areas are floats, and no safety rule depends on them.
 import ./geometry { Edge, Outline }
 import ./grid { Grid }
+import ./sweep { Sweep }
 
 pub type Rate = u16  // Whole kilograms per hectare.
 
 pub data Zone { outline: Outline, rate: Rate }
-
-// An edge of the zone with this index.
-data Border { edge: Edge, zone: Size }
 
 // The part of a border that's in a band. Its ends are in centimetres from the grid's west side.
 data Piece { bottom_x: F64, top_x: F64, zone: Size, is_northward: Bool }
@@ -36,12 +34,13 @@ pub fn advised_rates(zones: [Zone], grid: Grid) -> List<List<Rate>> {
   tolerance = tolerance_in_cells * F64(grid.cell_size)
   highest = zones.map(zone => zone.rate).max() else 0
   slack = rounding_error * F64(highest) * F64(grid.columns)
-  var sweep = Sweep(zones, grid), rows = List<List<Rate>>()
+  var sweep = Sweep(zones.map(zone => zone.outline), grid.south), rows = List<List<Rate>>()
   for row in 0..grid.rows {
     var totals = RowTotals(grid)
     row_top = grid.south + (row + 1) * grid.cell_size
     while sweep.y < row_top {
-      each_untangled(sweep.next_band(row_top), tolerance, band => totals.add_band(band, zones))
+      whole = next_band(edit sweep, row_top, grid.west)
+      each_untangled(whole, tolerance, band => totals.add_band(band, zones))
     }
 
     rows.push(totals.means(grid, slack))
@@ -50,39 +49,15 @@ pub fn advised_rates(zones: [Zone], grid: Grid) -> List<List<Rate>> {
   rows
 }
 
-// `ahead` has the borders that the sweep hasn't reached, with the nearest last.
-type Sweep { west: Int, y: Int, ahead: List<Border>, active: List<Border> = [] }
-
-fn Sweep.new(zones: [Zone], grid: Grid) -> Sweep {
-  var ahead = List<Border>()
-  for index, zone in zones {
-    for edge in zone.outline.edges {
-      if edge.from.y != edge.to.y { ahead.push(Border { edge, zone: index }) }
-    }
-  }
-
-  ahead.sort_by_int(border => -border.edge.south())
-  Sweep { west: grid.west, y: grid.south, ahead }
-}
-
 // Moves north to the next corner of any zone, or to the limit, and returns the band that it passed.
-fn Sweep.next_band(edit self, limit: Int) -> Band {
-  bottom = @y
-  @active.retain(border => border.edge.north() > bottom)
-  while @ahead.last() is some(border) and border.edge.south() <= bottom {
-    @active.push(border)
-    _ = @ahead.pop()
-  }
-
-  var top = limit
-  if @ahead.last() is some(border) { top = min(top, border.edge.south()) }
-  for border in @active { top = min(top, border.edge.north()) }
-  @y = top
-
-  pieces = @active.map(border => Piece {
-    bottom_x: x_at(border.edge, bottom, @west),
-    top_x: x_at(border.edge, top, @west),
-    zone: border.zone,
+fn next_band(edit sweep: Sweep, limit: Int, west: Int) -> Band {
+  bottom = sweep.y
+  sweep.advance(limit)
+  top = sweep.y
+  pieces = sweep.active.map(border => Piece {
+    bottom_x: x_at(border.edge, bottom, west),
+    top_x: x_at(border.edge, top, west),
+    zone: border.outline,
     is_northward: border.edge.from.y < border.edge.to.y,
   })
 
