@@ -47,6 +47,13 @@ The grid starts at the zones' south-west corner, and is at most 4,096 cells each
 
 A cell's advice is the mean of its zones' rates by area, to the nearest kg/ha, and a half is rounded up. (The areas are floats, so a mean that's short of a half by less than 0.0001 kg/ha may be rounded up too.) Each zone is first capped at `max_rate`, and ground outside the zones counts as zero. The table is the one that misplaces the least fertilizer, and each cell gets the rate in it that's nearest to its advice, or the lower of two. The order adds up the written cells exactly, and rounds up once.
 
+## Warnings
+`write` warns on standard error, and still saves the map and exits with 0:
+
+    ratemap: warning: zones[0] "wet hollow": later zones hide its rate for urea
+
+A zone is hidden if later zones that rate the product cover more than 99% of its area, alone or together. Strips and cells play no part in that. Before those lines come any for advice that's above the maximum, and for a strip that's outside the grid.
+
 ## The file
 Numbers are big-endian, and unsigned unless it says otherwise.
 
@@ -86,6 +93,7 @@ Numbers are big-endian, and unsigned unless it says otherwise.
 **Only tested:**
 - Each cell's advice and its rounding, against plain polygon clipping. The advice uses floats.
 - Which plans are accepted or refused, and the warnings. Outlines that go over their own edges are tested against a flood fill, and those that go both ways against sampling all of their ground.
+- Which zones are hidden, against plain polygon clipping, down to slivers of half a square centimetre that cross the largest grid.
 - That the grid is the smallest that starts at the zones' south-west corner.
 - That of equally good tables, one with the fewest rates is chosen, against trying them all.
 - That the claims' layout is the one above, against a file that was worked by hand, and that any flipped bit or lost ending in that file is noticed.

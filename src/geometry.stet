@@ -134,6 +134,11 @@ fn Point.order(self) -> (Coordinate, Coordinate) { (@y, @x) }
 // bow tie does that crosses at a corner. Every patch of inside ground has a piece for its east
 // side, and no pieces cross, so it's enough to look just west of the middle of each.
 fn goes_both_ways(passes: Map<Edge, Int>) -> Bool {
+  // With no more pieces than corners there's only one patch, as in most outlines.
+  if passes.size <= Set.of(passes.keys().flat_map(piece => [piece.from, piece.to])).size {
+    return false
+  }
+
   var sides = passes.entry_list().filter(side => side.key.from.y != side.key.to.y)
   sides.sort_by(side => side.key.south())
   var windings = sides.map(side => side.value)

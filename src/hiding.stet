@@ -4,7 +4,7 @@
 // the zone, which may be a sliver that's far thinner than a float's rounding across the grid. So
 // positions are fixed-point numbers here, and only the gaps between them become floats.
 import ./geometry { Edge, Outline, max_coordinate }
-import ./sweep { Sweep }
+import ./sweep { Border, Sweep }
 
 // The thinnest sliver that a grid can hold is a thousand million of these units wide.
 const units_per_cm: i128 = 1 << 60
@@ -13,7 +13,7 @@ const units_per_cm: i128 = 1 << 60
 const same_height = 1e-15
 
 // The part of an outline's edge that's in a band. Its ends are in fixed-point units.
-data Piece { bottom_x: i128, top_x: i128, outline: Size, is_northward: Bool }
+data Piece { border: Border, bottom_x: i128, top_x: i128 }
 
 // Returns, for each outline, whether the later ones cover more than 99% of its area.
 pub fn find_hidden(outlines: [Outline]) -> List<Bool> {
@@ -24,17 +24,23 @@ pub fn find_hidden(outlines: [Outline]) -> List<Bool> {
 // Returns the area of each outline that no later one covers, in square centimetres.
 fn areas_showing(outlines: [Outline]) -> List<F64> {
   var sweep = Sweep(outlines, -max_coordinate), totals = Totals(outlines.size)
+  var pieces = List<Piece>()  // They're kept from band to band, so they're nearly in order.
   while sweep.y < max_coordinate {
     bottom = sweep.y
     sweep.advance(max_coordinate)
-    pieces = sweep.active.map(border => Piece {
-      bottom_x: x_at(border.edge, bottom),
-      top_x: x_at(border.edge, sweep.y),
-      outline: border.outline,
-      is_northward: border.edge.from.y < border.edge.to.y,
-    })
+    pieces.retain(piece => piece.border.edge.north() > bottom)
+    for border in sweep.active {
+      if border.edge.south() != bottom { continue }
+      x = x_at(border.edge, bottom)
+      pieces.push(Piece { border, bottom_x: x, top_x: x })
+    }
 
-    totals.add_band(pieces, F64(sweep.y - bottom))
+    for edit piece in pieces {
+      piece.bottom_x = piece.top_x
+      piece.top_x = x_at(piece.border.edge, sweep.y)
+    }
+
+    totals.add_band(edit pieces, F64(sweep.y - bottom))
   }
 
   totals.areas.map(area => area / F64(units_per_cm))
@@ -67,8 +73,8 @@ fn Totals.new(size: Size) -> Totals {
 }
 
 // Goes up the band from one crossing to the next, and keeps the pieces in order from west to east.
-fn Totals.add_band(edit self, take pieces: List<Piece>, height: F64) {
-  var ordered = pieces, done = 0.0
+fn Totals.add_band(edit self, edit ordered: List<Piece>, height: F64) {
+  var done = 0.0
   ordered.sort_by(piece => (piece.bottom_x, piece.top_x))
   while next_crossing(ordered) is some(share) {
     @add_slice(ordered, (done + share) / 2.0, (share - done) * height)
@@ -105,9 +111,10 @@ fn Totals.add_slice(edit self, ordered: [Piece], middle: F64, height: F64) {
       @areas[latest] += ordered[i - 1].gap_to(piece, middle) * height
     }
 
-    place = inside.partition_point(outline => outline < piece.outline)
-    if @windings[piece.outline] == 0 { inside.insert(place, piece.outline) }
-    @windings[piece.outline] += if piece.is_northward { 1 } else { -1 }
-    if @windings[piece.outline] == 0 { _ = inside.remove(place) }
+    Border { edge, outline } = piece.border
+    place = inside.partition_point(other => other < outline)
+    if @windings[outline] == 0 { inside.insert(place, outline) }
+    @windings[outline] += if edge.from.y < edge.to.y { 1 } else { -1 }
+    if @windings[outline] == 0 { _ = inside.remove(place) }
   }
 }

@@ -103,6 +103,52 @@ test "parts that touch and go the same way are accepted, and so is a keyhole" wi
   })
 }
 
+const wet_hollow =
+  `{"name": "wet hollow", "rates": {"urea": 0}, "outline": [[10,10],[30,10],[30,20],[10,20]]}`
+
+const urea_and_potash = `{"name": "urea", "max_rate": 200}, {"name": "potash", "max_rate": 200}`
+
+fn warned(order: Str, warnings: [Str]) -> CommandResult {
+  CommandResult {
+    stdout: "Order\n{order}",
+    stderr: warnings.map(warning => "ratemap: warning: {warning}\n").join(""),
+  }
+}
+
+test "a hidden zone gets a warning, and the later zone still wins" with scenarios {
+  with_tool(() => {
+    expect write_plan(field_plan([whole_field])) == warned("  urea: 12 kg\n", [])
+    plain = read_file_bytes("map")
+    expect write_plan(field_plan([wet_hollow, whole_field]))
+      == warned("  urea: 12 kg\n", [`zones[0] "wet hollow": later zones hide its rate for urea`])
+    expect read_file_bytes("map") == plain and run_command("show map").stderr == ""
+  })
+}
+
+test "a zone is only hidden for the products that the later zones rate" with scenarios {
+  zones = [
+    `{"name": "knoll", "rates": {"urea": 60, "potash": 50}, "outline": [[10,10],[30,10],[30,20],[10,20]]}`,
+    `{"name": "west", "rates": {"potash": 100}, "outline": [[0,0],[20,0],[20,30],[0,30]]}`,
+    `{"name": "east", "rates": {"potash": 200}, "outline": [[20,0],[40,0],[40,30],[20,30]]}`,
+  ]
+
+  with_tool(() => {
+    expect write_plan(field_plan(zones, products: urea_and_potash))
+      == warned("  urea: 2 kg\n  potash: 18 kg\n", [
+        `zones[0] "knoll": later zones hide its rate for potash`,
+      ])
+  })
+}
+
+test "a zone isn't hidden by being tiny, or by a strip" with scenarios {
+  speck = `{"rates": {"urea": 0}, "outline": [[5,5],[5.01,5],[5,5.01]]}`
+  strip = `{"outline": [[10,10],[30,10],[30,20],[10,20]]}`
+  with_tool(() => {
+    expect write_plan(field_plan([whole_field, speck, wet_hollow], [strip]))
+      == warned("  urea: 10 kg\n", [])
+  })
+}
+
 test "the plan is never overwritten" with scenarios {
   with_tool(() => {
     expect run_command("write small ./small") == failure(2, "the map would overwrite the plan")
@@ -219,7 +265,18 @@ fn plain_advice(zones: [Patch], strips: [Patch], max_rate: u8, west: Int, south:
   (total + 8) / 16
 }
 
-test "the saved map and the order match a plain model" (
+// A patch is at most 81 square metres, so it's over 99% covered only if all of it is.
+fn Patch.is_under(self, later: [Patch]) -> Bool {
+  for y in @y..@y + @height {
+    for x in @x..@x + @width {
+      if not later.any(zone => zone.has(x, y)) { return false }
+    }
+  }
+
+  true
+}
+
+test "the saved map, the order and the warnings match a plain model" (
   first: Patch,
   others: List<Patch>,
   patches: List<Patch>,
@@ -259,5 +316,29 @@ test "the saved map and the order match a plain model" (
 
     expect run.stdout == "Order\n  N: {(rate_sum * 16).ceil_div(10_000)} kg\n"
     expect lines.last_items(2) == run.stdout.lines().map(line => copy line)
+
+    var warnings = List<Text>()
+    for i, zone in zones {
+      if zone.rate > max_rate {
+        warnings.push("zones[{i}]: {zone.rate} kg/ha of N is capped at {max_rate}")
+      }
+    }
+
+    for i, strip in strips {
+      if strip.x + strip.width <= west
+          or strip.x >= west + 4 * columns
+          or strip.y + strip.height <= south
+          or strip.y >= south + 4 * rows {
+        warnings.push("excluded[{i}]: it's outside the grid, so it protects nothing")
+      }
+    }
+
+    for i, zone in zones {
+      if zone.is_under(zones[i + 1..]) {
+        warnings.push("zones[{i}]: later zones hide its rate for N")
+      }
+    }
+
+    expect run.stderr == warnings.map(warning => "ratemap: warning: {warning}\n").join("")
   })
 }

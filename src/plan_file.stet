@@ -3,6 +3,7 @@ import json { Json }
 import ./advice { Rate, Zone }
 import ./geometry { Metres, Outline, Point }
 import ./grid { Grid }
+import ./hiding
 import ./planner { Job, Plan }
 import ./rate_map { BagSize, Product, ProductName }
 import ./rate_table { RateCount, RateStep }
@@ -85,6 +86,7 @@ pub fn read(source: [u8]) -> Reading fails BadPlan {
   }
 
   strips = read_strips(entry.excluded, area, edit warnings)
+  warn_of_hidden_zones(entry, outlines, edit warnings)
   jobs = entry.products.map(product => job_for(product, entry.zones, outlines))
   Reading { plan: Plan { grid: area, rate_count: entry.rate_count, strips, jobs }, warnings }
 }
@@ -148,6 +150,27 @@ fn read_strips(strips: [StripEntry], area: Grid, edit warnings: List<Text>) -> L
   }
 
   outlines
+}
+
+fn warn_of_hidden_zones(entry: PlanEntry, outlines: [Outline], edit warnings: List<Text>) {
+  // Products that the same zones rate, as they often do, share one sweep.
+  var sweeps = Map<List<Int>, List<Bool>>(), hidden = Set<(Int, Text)>()
+  for product in entry.products {
+    var rated = List.filled_by(entry.zones.size, index => index)
+    rated.retain(index => entry.zones[index].rates.has(product.name))
+    found = sweeps.get_or_insert_by(rated, () => hiding.find_hidden(rated.map(i => outlines[i])))
+    for i, index in rated {
+      if found[i] { _ = hidden.add((index, product.name)) }
+    }
+  }
+
+  for index, zone in entry.zones {
+    for name, _ in zone.rates {
+      if hidden.has((index, name)) {
+        warnings.push("{label("zones", index, zone.name)}: later zones hide its rate for {name}")
+      }
+    }
+  }
 }
 
 fn job_for(entry: ProductEntry, zones: [ZoneEntry], outlines: [Outline]) -> Job {

@@ -49,6 +49,19 @@ test "a strip that's beside the grid gets a warning" {
     == [`excluded[0] "ditch": it's outside the grid, so it protects nothing`]
 }
 
+test "a hidden zone gets a line for each product, in the order of the zones and their rates" {
+  source = sample.replace(
+    "[0, 6]]}",
+    `[0, 6]]}, {"rates": {"urea": 0, "potash": 0}, "outline": [[-1, 0], [9, 0], [9, 6], [-1, 6]]}`,
+  )
+
+  expect read(source).warnings == [
+    `zones[0] "hill": later zones hide its rate for urea`,
+    "zones[1]: later zones hide its rate for potash",
+    "zones[1]: later zones hide its rate for urea",
+  ]
+}
+
 test "a mistake is refused, with its place" {
   expect refusal(`"potash": 60`, `"potas": 60`) == `zones[1]: "potas" isn't among the products`
   expect refusal(`"name": "potash"`, `"name": "urea"`) == `products: "urea" is listed twice`
