@@ -51,8 +51,9 @@ A cell's advice is the mean of its zones' rates by area, to the nearest kg/ha, a
 `write` warns on standard error, and still saves the map and exits with 0:
 
     ratemap: warning: zones[0] "wet hollow": later zones hide its rate for urea
+    ratemap: warning: potash gets nothing on any cell
 
-A zone is hidden if later zones that rate the product cover more than 99% of its area, alone or together. Strips and cells play no part in that. Before those lines come any for advice that's above the maximum, and for a strip that's outside the grid.
+A zone is hidden if later zones that rate the product cover more than 99% of its area, alone or together. Strips and cells play no part in that. A product gets nothing if all of its cells in the saved map are zero, whatever the cause. Before those lines come any for advice that's above the maximum, and for a strip that's outside the grid. `show` gives no warnings.
 
 ## The file
 Numbers are big-endian, and unsigned unless it says otherwise.
@@ -84,6 +85,7 @@ Numbers are big-endian, and unsigned unless it says otherwise.
 - Every map is written in the layout above, and reads back as the same map.
 - A file is accepted exactly if it holds a map in that layout, with the right checksum, and decoding never panics. A checksum can't notice all possible damage.
 - When `write` succeeds, it has printed just the order for the cells in the file that it saved. When `show` succeeds, its output ends with the order for the cells in the file that it read. When it refuses a file, it prints no order.
+- When `write` succeeds, its last list of warnings has one for each product whose cells in that file are all zero, and for no other. Printing the list is only tested.
 - Each product's number of bags covers its cells, and one bag fewer wouldn't.
 
 **Where the proofs stop:** they rely on Stet's own claims about JSON, CRC-32 and files. They don't say that a good plan is accepted, or that a run finishes without a panic or running out of memory.
@@ -92,7 +94,7 @@ Numbers are big-endian, and unsigned unless it says otherwise.
 
 **Only tested:**
 - Each cell's advice and its rounding, against plain polygon clipping. The advice uses floats.
-- Which plans are accepted or refused, and the warnings. Outlines that go over their own edges are tested against a flood fill, and those that go both ways against sampling all of their ground.
+- Which plans are accepted or refused, and the other warnings. Outlines that go over their own edges are tested against a flood fill, and those that go both ways against sampling all of their ground.
 - Which zones are hidden, against plain polygon clipping, down to slivers of half a square centimetre that cross the largest grid.
 - That the grid is the smallest that starts at the zones' south-west corner.
 - That of equally good tables, one with the fewest rates is chosen, against trying them all.

@@ -65,6 +65,17 @@ fn write(plan_path: Path, map_path: Path) {
     }
   }
 
+  // Its last warnings are for just the products that get nothing in that file.
+  claim if succeeds {
+    any io.save(_, file, _) returned _ {
+      any map_file.decode(_) returned map {
+        map_file.holds(file, map)
+          and last warn(lines) returned _
+          and report.are_warnings_for(lines, map)
+      }
+    }
+  }
+
   source = io.read(plan_path)
   if io.is_same_file(plan_path, map_path) {
     fail WrongPlace { message: "the map would overwrite the plan" }
@@ -84,9 +95,14 @@ fn write(plan_path: Path, map_path: Path) {
     }
   }
 
-  for warning in reading.warnings { io.print_error("ratemap: warning: {warning}") }
+  warn(reading.warnings)
   written = save_map(reading.plan, map_path)
+  warn(report.warnings(written))
   io.with_stdout(print => print(report.order(written)))
+}
+
+fn warn(warnings: [Text]) {
+  for warning in warnings { io.print_error("ratemap: warning: {warning}") }
 }
 
 // A device such as /dev/null keeps no file, so sharing one does no harm.

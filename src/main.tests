@@ -149,6 +149,43 @@ test "a zone isn't hidden by being tiny, or by a strip" with scenarios {
   })
 }
 
+test "a product that no zone rates gets a warning from write, and none from show" with scenarios {
+  with_tool(() => {
+    expect write_plan(field_plan([whole_field], products: urea_and_potash))
+      == warned("  urea: 12 kg\n  potash: 0 kg\n", ["potash gets nothing on any cell"])
+    shown_map = run_command("show map")
+    expect shown_map.exit_code == 0 and shown_map.stderr == ""
+  })
+}
+
+test "a product that gets nothing gets one warning, whatever the cause" with scenarios {
+  plan = each(
+    field_plan([whole_field], products: `{"name": "urea", "max_rate": 200, "rate_step": 250}`),
+    field_plan([whole_field.replace("100", "0")]),
+    field_plan([whole_field], [`{"outline": [[0,0],[40,0],[40,30],[0,30]]}`]),
+    field_plan([`{"rates": {"urea": 100}, "outline": [[5,5],[5.01,5],[5,5.01]]}`]),
+  )
+
+  with_tool(() => {
+    expect write_plan(plan) == warned("  urea: 0 kg\n", ["urea gets nothing on any cell"])
+  })
+}
+
+test "the old warnings come first, then hidden zones, and then products" with scenarios {
+  zones = [wet_hollow.replace(": 0", ": 250"), whole_field.replace("100", "0")]
+  strip = `{"outline": [[50,0],[60,0],[60,10]]}`
+  with_tool(() => {
+    expect write_plan(field_plan(zones.map(zone => zone[..]), [strip], urea_and_potash))
+      == warned("  urea: 0 kg\n  potash: 0 kg\n", [
+        `zones[0] "wet hollow": 250 kg/ha of urea is capped at 200`,
+        "excluded[0]: it's outside the grid, so it protects nothing",
+        `zones[0] "wet hollow": later zones hide its rate for urea`,
+        "urea gets nothing on any cell",
+        "potash gets nothing on any cell",
+      ])
+  })
+}
+
 test "the plan is never overwritten" with scenarios {
   with_tool(() => {
     expect run_command("write small ./small") == failure(2, "the map would overwrite the plan")
@@ -339,6 +376,7 @@ test "the saved map, the order and the warnings match a plain model" (
       }
     }
 
+    if rate_sum == 0 { warnings.push("N gets nothing on any cell") }
     expect run.stderr == warnings.map(warning => "ratemap: warning: {warning}\n").join("")
   })
 }

@@ -70,6 +70,33 @@ fn amount(layer: Layer, cell_size: CellSize) -> Text {
   "{bags.with_noun("bag", "bags")} of {bag_kg} kg ({(bags * bag_kg).with_commas()} kg)"
 }
 
+// There's a line for each product that has no rate above zero on any cell, and for no other.
+pub spec fn are_warnings_for(lines: [Text], map: RateMap) -> Bool {
+  unfed = map.layers.filter(layer => not is_fed(layer))
+  lines.size == unfed.size and every i, layer in unfed {
+    lines[i].bytes == layer.product.name.bytes + " gets nothing on any cell".bytes
+  }
+}
+
+spec fn is_fed(layer: Layer) -> Bool {
+  any row in layer.rows {
+    any level in row { layer.rates[level] > 0 }
+  }
+}
+
+pub fn warnings(map: RateMap) -> List<Text> {
+  claim are_warnings_for(result, map)
+
+  var lines = List<Text>()
+  for layer in map.layers {
+    if layer.rows.all(row => row.all(level => level == 0)) {
+      lines.push("{layer.product.name} gets nothing on any cell")
+    }
+  }
+
+  lines
+}
+
 fn describe(grid: Grid) -> Text {
   size = "{grid.columns} x {grid.rows} cells of {metres(grid.cell_size)} m"
   "{size}, north at the top, south-west corner at ({metres(grid.west)}, {metres(grid.south)})"
