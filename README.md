@@ -103,4 +103,4 @@ Numbers are big-endian, and unsigned unless it says otherwise.
 - That a crash or a full disk leaves the old file or the new one. On a FAT or exFAT disk, as most memory sticks are, a power cut during the save can lose both.
 - That the plan isn't overwritten through a link, and that the map is never mixed with what's printed.
 
-A 400 ha field in 6 m cells, with three products and 200 zones of 200 corners, takes about a second. The largest grid, with 1,000 such zones and 50 strips, takes about 25 seconds. Two kinds of plan take a minute or two: 600 large zones that all overlap each other, and 300 strips that each run the length of the largest grid. Memory is about 32 MB for each product on the largest grid.
+A 400 ha field in 6 m cells, with three products and 200 zones of 200 corners, takes about a second. The largest grid, with 1,000 such zones and 50 strips, takes about 25 seconds. Two kinds of plan take a minute or two: 600 large zones that all overlap each other, and 300 strips that each run the length of the largest grid. Looking for hidden zones is up to half of a run's time, and less if the same zones rate every product. Memory is about 32 MB for each product on the largest grid.
