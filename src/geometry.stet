@@ -1,22 +1,26 @@
-// Points and outlines on flat ground. Lengths are whole centimetres, so every test here is exact.
+// Points and outlines on flat ground. Lengths are whole centimetres, or whole millimetres once
+// they're turned to a tramline, so every test here is exact.
 import graph { UnionFind }
 
 pub const max_coordinate = 2_000_000_000  // The file holds a coordinate in 32 bits.
 
 pub type Coordinate = Int where -max_coordinate <= it <= max_coordinate
 
+// A point's x or y. There's room for the millimetres between any two places in a plan.
+pub type Offset = Int where -30 * max_coordinate <= it <= 30 * max_coordinate
+
 // A length as people write it. Its `units` are centimetres.
 pub type Metres = Decimal(2)
 
 // x grows to the east, and y to the north.
-pub data Point { x: Coordinate, y: Coordinate }
+pub data Point { x: Offset, y: Offset }
 
 pub data Edge { from: Point, to: Point }
 
-pub fn Edge.west(self) -> Coordinate { min(@from.x, @to.x) }
-pub fn Edge.east(self) -> Coordinate { max(@from.x, @to.x) }
-pub fn Edge.south(self) -> Coordinate { min(@from.y, @to.y) }
-pub fn Edge.north(self) -> Coordinate { max(@from.y, @to.y) }
+pub fn Edge.west(self) -> Offset { min(@from.x, @to.x) }
+pub fn Edge.east(self) -> Offset { max(@from.x, @to.x) }
+pub fn Edge.south(self) -> Offset { min(@from.y, @to.y) }
+pub fn Edge.north(self) -> Offset { max(@from.y, @to.y) }
 
 // Positive if (x, y) is to the left of the edge's line, negative to the right, and zero on it.
 pub fn Edge.side_of(self, x: Int, y: Int) -> i128 {
@@ -128,7 +132,7 @@ fn count_passes(edges: [Edge]) -> Map<Edge, Int> {
   passes
 }
 
-fn Point.order(self) -> (Coordinate, Coordinate) { (@y, @x) }
+fn Point.order(self) -> (Offset, Offset) { (@y, @x) }
 
 // Whether the outline goes clockwise around some ground and anticlockwise around some other, as a
 // bow tie does that crosses at a corner. Every patch of inside ground has a piece for its east
