@@ -4,15 +4,15 @@
 // A sweep from the south cuts the field into bands, in which no edge begins, ends or crosses
 // another. In a band, each edge changes the rate of all that's east of it by a fixed amount, so a
 // cell's total is a sum of trapezoids. These areas are floats, and no safety rule depends on them.
+import ./frame { Frame }
 import ./geometry { Edge, Outline }
-import ./grid { Grid }
 import ./sweep { Sweep }
 
 pub type Rate = u16  // Whole kilograms per hectare.
 
 pub data Zone { outline: Outline, rate: Rate }
 
-// The part of a border that's in a band. Its ends are in centimetres from the grid's west side.
+// The part of a border that's in a band. Its ends are measured from the frame's west side.
 data Piece { bottom_x: F64, top_x: F64, zone: Size, is_northward: Bool }
 
 data Band { height: F64, pieces: List<Piece> }
@@ -25,25 +25,25 @@ const tolerance_in_cells = 1e-9
 // and with the grid's width, and this is some ten times its size for each kg/ha and each column.
 const rounding_error = 1e-14
 
-// Returns each row's rates, to the nearest whole number, with a half rounded up. The grid has to
+// Returns each row's rates, to the nearest whole number, with a half rounded up. The frame has to
 // cover the zones.
-pub fn advised_rates(zones: [Zone], grid: Grid) -> List<List<Rate>> {
-  claim result.size == grid.rows
-  claim every row in result { row.size == grid.columns }
+pub fn advised_rates(zones: [Zone], frame: Frame) -> List<List<Rate>> {
+  claim result.size == frame.rows
+  claim every row in result { row.size == frame.columns }
 
-  tolerance = tolerance_in_cells * F64(grid.cell_size)
+  tolerance = tolerance_in_cells * F64(frame.cell_size)
   highest = zones.map(zone => zone.rate).max() else 0
-  slack = rounding_error * F64(highest) * F64(grid.columns)
-  var sweep = Sweep(zones.map(zone => zone.outline), grid.south), rows = List<List<Rate>>()
-  for row in 0..grid.rows {
-    var totals = RowTotals(grid)
-    row_top = grid.south + (row + 1) * grid.cell_size
+  slack = rounding_error * F64(highest) * F64(frame.columns)
+  var sweep = Sweep(zones.map(zone => zone.outline), frame.south), rows = List<List<Rate>>()
+  for row in 0..frame.rows {
+    var totals = RowTotals(frame)
+    row_top = frame.south + (row + 1) * frame.cell_size
     while sweep.y < row_top {
-      whole = next_band(edit sweep, row_top, grid.west)
+      whole = next_band(edit sweep, row_top, frame.west)
       each_untangled(whole, tolerance, band => totals.add_band(band, zones))
     }
 
-    rows.push(totals.means(grid, slack))
+    rows.push(totals.means(frame, slack))
   }
 
   rows
@@ -105,7 +105,7 @@ fn find_crossing(pieces: [Piece], tolerance: F64) -> F64? {
 
 fn Piece.x_at(self, share: F64) -> F64 { @bottom_x + share * (@top_x - @bottom_x) }
 
-// The area that's east of the piece and west of x, for each centimetre of the band's height.
+// The area that's east of the piece and west of x, for each unit of the band's height.
 fn Piece.area_up_to(self, x: F64) -> F64 {
   (west, east) = (min(@bottom_x, @top_x), max(@bottom_x, @top_x))
   if x <= west { return 0.0 }
@@ -116,9 +116,9 @@ fn Piece.area_up_to(self, x: F64) -> F64 {
 // each cell that's east of it.
 type RowTotals { cell_size: F64, own: List<F64>, onward: List<F64> }
 
-fn RowTotals.new(grid: Grid) -> RowTotals {
-  zeros = List.filled(grid.columns, 0.0)
-  RowTotals { cell_size: F64(grid.cell_size), own: zeros, onward: zeros }
+fn RowTotals.new(frame: Frame) -> RowTotals {
+  zeros = List.filled(frame.columns, 0.0)
+  RowTotals { cell_size: F64(frame.cell_size), own: zeros, onward: zeros }
 }
 
 fn RowTotals.add_band(edit self, band: Band, zones: [Zone]) {
@@ -149,9 +149,9 @@ fn RowTotals.add_east_of(edit self, piece: Piece, weight: F64) {
 // A point on the grid's east side belongs to the last column.
 fn RowTotals.column_at(self, x: F64) -> Int { (x / @cell_size).to_int_clamped(0, @own.size - 1) }
 
-fn RowTotals.means(self, grid: Grid, slack: F64) -> List<Rate> {
+fn RowTotals.means(self, frame: Frame, slack: F64) -> List<Rate> {
   var rates = List<Rate>(), from_west = 0.0
-  for column in 0..grid.columns {
+  for column in 0..frame.columns {
     mean = (@own[column] + from_west) / (@cell_size * @cell_size)
     rates.push(Rate((mean + slack).round().to_int() else panic("a mean of rates is a number")))
     from_west += @onward[column]

@@ -1,7 +1,12 @@
+import ./grid { Grid }
 import ./shapes { outline, rectangle }
 
+fn frame_for(outlines: [Outline], cell_size: Int) -> Frame? {
+  Grid.covering(outlines, cell_size).map(area => area.frame())
+}
+
 fn advice_for(zones: [(Outline, Rate)], cell_size: Int = 100) -> List<List<Rate>> {
-  area = Grid.covering(zones.map(zone => zone.0), cell_size) else panic("the zones fit a grid")
+  area = frame_for(zones.map(zone => zone.0), cell_size) else panic("the zones fit a grid")
   advised_rates(zones.map(((outline, rate)) => Zone { outline, rate }), area)
 }
 
@@ -102,7 +107,7 @@ test "overlapping triangles agree with plain clipping" (
   size: SmallSize,
 ) {
   zones = zones_of(triangles)
-  area = Grid.covering(zones.map(zone => zone.outline), size) else return
+  area = frame_for(zones.map(zone => zone.outline), size) else return
   for row, rates in advised_rates(zones, area) {
     for column, rate in rates {
       cell = shapes.square(area.west + column * size, area.south + row * size, size)
@@ -119,7 +124,7 @@ test "overlapping triangles at low rates round just as plain clipping does" (
   size: SmallSize,
 ) {
   zones = zones_of(triangles).map(zone => Zone { ..zone, rate: zone.rate / 200 })
-  area = Grid.covering(zones.map(zone => zone.outline), size) else return
+  area = frame_for(zones.map(zone => zone.outline), size) else return
   for row, rates in advised_rates(zones, area) {
     for column, rate in rates {
       cell = shapes.square(area.west + column * size, area.south + row * size, size)
@@ -130,7 +135,7 @@ test "overlapping triangles at low rates round just as plain clipping does" (
 
 test "a zone with bays agrees with plain clipping" (reaches: [shapes.Reach; 8], size: SmallSize) {
   star = shapes.star(reaches)
-  area = Grid.covering([star], size) else panic("it's small")
+  area = frame_for([star], size) else panic("it's small")
   for row, rates in advised_rates([Zone { outline: star, rate: 60_000 }], area) {
     for column, rate in rates {
       shared = shapes.area_in_square(star, area.west + column * size, area.south + row * size, size)

@@ -4,28 +4,31 @@
 // is wholly in the strip or wholly out of it, and its centre says which.
 part proofs/exclusion
 
+import ./frame { Frame }
 import ./geometry { Edge, Outline, Point }
-import ./grid { Grid }
+import ./grid
 
 type Position = Int where 0 <= it < grid.max_cells_across
 
 data Cell { west: Int, south: Int, east: Int, north: Int }
 
-fn cell_at(grid: Grid, column: Position, row: Position) -> Cell {
+// The cell with the frame's margin around it, so that a rounded corner can't hide a sliver.
+fn cell_at(frame: Frame, column: Position, row: Position) -> Cell {
   // The claims below rely on this function to put each cell where the spreader will.
-  claim result.west - grid.west == column * grid.cell_size
-  claim result.east - grid.west == (column + 1) * grid.cell_size
-  claim result.south - grid.south == row * grid.cell_size
-  claim result.north - grid.south == (row + 1) * grid.cell_size
+  claim result.west - frame.west == column * frame.cell_size - frame.margin
+  claim result.east - frame.west == (column + 1) * frame.cell_size + frame.margin
+  claim result.south - frame.south == row * frame.cell_size - frame.margin
+  claim result.north - frame.south == (row + 1) * frame.cell_size + frame.margin
 
-  west = grid.west + column * grid.cell_size
-  south = grid.south + row * grid.cell_size
-  Cell { west, south, east: west + grid.cell_size, north: south + grid.cell_size }
+  west = frame.west + column * frame.cell_size - frame.margin
+  south = frame.south + row * frame.cell_size - frame.margin
+  size = frame.cell_size + 2 * frame.margin
+  Cell { west, south, east: west + size, north: south + size }
 }
 
 // The rule, for one cell and every edge of one strip.
-pub spec fn overlaps(strip: Outline, grid: Grid, column: Position, row: Position) -> Bool {
-  covers(strip.edges, cell_at(grid, column, row))
+pub spec fn overlaps(strip: Outline, frame: Frame, column: Position, row: Position) -> Bool {
+  covers(strip.edges, cell_at(frame, column, row))
 }
 
 spec fn covers(edges: [Edge], cell: Cell) -> Bool {
@@ -34,38 +37,38 @@ spec fn covers(edges: [Edge], cell: Cell) -> Bool {
 }
 
 // Returns, for each cell of the row, whether it overlaps any of the strips.
-pub fn blocked_cells(strips: [Outline], grid: Grid, row: Position) -> List<Bool> {
-  claim result.size == grid.columns
-  claim every column in 0..grid.columns {
-    result[column] == any strip in strips { overlaps(strip, grid, column, row) }
+pub fn blocked_cells(strips: [Outline], frame: Frame, row: Position) -> List<Bool> {
+  claim result.size == frame.columns
+  claim every column in 0..frame.columns {
+    result[column] == any strip in strips { overlaps(strip, frame, column, row) }
   }
 
-  var blocked = List.filled(grid.columns, false)
-  for strip in strips { block(edit blocked, strip, grid, row) }
+  var blocked = List.filled(frame.columns, false)
+  for strip in strips { block(edit blocked, strip, frame, row) }
 
   blocked
 }
 
-fn block(edit blocked: List<Bool>, strip: Outline, grid: Grid, row: Position) {
-  require blocked.size == grid.columns
-  claim blocked.size == grid.columns
-  claim every column in 0..grid.columns {
-    blocked[column] == ((old blocked)[column] or overlaps(strip, grid, column, row))
+fn block(edit blocked: List<Bool>, strip: Outline, frame: Frame, row: Position) {
+  require blocked.size == frame.columns
+  claim blocked.size == frame.columns
+  claim every column in 0..frame.columns {
+    blocked[column] == ((old blocked)[column] or overlaps(strip, frame, column, row))
   }
 
   // Only the edges that reach into the row can matter, and most strips have none.
-  first = cell_at(grid, 0, row)
+  first = cell_at(frame, 0, row)
   edges = strip.edges.filter(edge => reaches_row(edge, first))
-  prove every column in 0..grid.columns {
-    overlaps(strip, grid, column, row) == covers(edges, cell_at(grid, column, row))
+  prove every column in 0..frame.columns {
+    overlaps(strip, frame, column, row) == covers(edges, cell_at(frame, column, row))
   } by {
-    far_edges_are_idle(strip.edges, first, cell_at(grid, column, row))
+    far_edges_are_idle(strip.edges, first, cell_at(frame, column, row))
   }
 
   if edges.is_empty() { return }
 
-  for column in 0..grid.columns {
-    cell = cell_at(grid, column, row)
+  for column in 0..frame.columns {
+    cell = cell_at(frame, column, row)
     if blocked[column] { continue }
     blocked[column] = edges.any(edge => passes_through(edge, cell))
       or edges.sum(edge => turns_around_centre(edge, cell)) != 0
@@ -118,15 +121,15 @@ pub proof fn no_sliver_is_missed(
   edge: Edge,
   step: Int,
   steps: Int,
-  grid: Grid,
+  frame: Frame,
   column: Position,
   row: Position,
 ) {
   require strip.edges.has(edge), 0 <= step <= steps
-  require is_inside(edge, step, steps, cell_at(grid, column, row))
-  claim overlaps(strip, grid, column, row)
+  require is_inside(edge, step, steps, cell_at(frame, column, row))
+  claim overlaps(strip, frame, column, row)
 
-  point_inside_is_found(edge, step, steps, cell_at(grid, column, row))
+  point_inside_is_found(edge, step, steps, cell_at(frame, column, row))
 }
 
 proof fn point_inside_is_found(edge: Edge, step: Int, steps: Int, cell: Cell) {
@@ -173,14 +176,14 @@ spec fn crossing(edge: Edge, spot: Spot) -> Int {
 pub proof fn no_ground_is_missed(
   strip: Outline,
   spot: Spot,
-  grid: Grid,
+  frame: Frame,
   column: Position,
   row: Position,
 ) {
-  require is_in_strip(spot, strip), is_in_cell(spot, cell_at(grid, column, row))
-  claim overlaps(strip, grid, column, row)
+  require is_in_strip(spot, strip), is_in_cell(spot, cell_at(frame, column, row))
+  claim overlaps(strip, frame, column, row)
 
-  spec cell = cell_at(grid, column, row)
+  spec cell = cell_at(frame, column, row)
   if not strip.edges.any(edge => passes_through(edge, cell)) {
     winding_is_like_centre(strip.edges, spot, cell)
   }
@@ -189,10 +192,10 @@ pub proof fn no_ground_is_missed(
 pub spec data Fraction { step: Int, steps: Int }
 
 // The opposite harm: a cell goes without, though no part of it is on the outline or in the strip.
-pub proof fn no_cell_is_lost(strip: Outline, grid: Grid, column: Position, row: Position) {
-  spec cell = cell_at(grid, column, row)
+pub proof fn no_cell_is_lost(strip: Outline, frame: Frame, column: Position, row: Position) {
+  spec cell = cell_at(frame, column, row)
 
-  require overlaps(strip, grid, column, row)
+  require overlaps(strip, frame, column, row)
 
   claim is_in_strip(centre_of(cell), strip) or any edge in strip.edges {
     any at: Fraction {

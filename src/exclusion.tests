@@ -1,12 +1,12 @@
 import ./shapes { outline, rectangle }
 
-const four_by_four = Grid { west: 0, south: 0, cell_size: 100, columns: 4, rows: 4 }
+const four_by_four = Frame { west: 0, south: 0, cell_size: 100, columns: 4, rows: 4 }
 
 // Draws the rows from the north, with # for a blocked cell.
-fn picture(strips: [Outline], grid: Grid = four_by_four) -> Text {
+fn picture(strips: [Outline], frame: Frame = four_by_four) -> Text {
   List
-    .filled_by(grid.rows, row => {
-      blocked_cells(strips, grid, row)
+    .filled_by(frame.rows, row => {
+      blocked_cells(strips, frame, row)
         .map(is_blocked => if is_blocked { "#" } else { "." })
         .join("")
     })
@@ -22,6 +22,12 @@ test "a strip that only touches a cell leaves it alone" {
 test "a centimetre of overlap blocks a cell" {
   expect picture([rectangle(99, 100, 200, 301)]) == "##.. ##.. ##.. ...."
   expect picture([rectangle(310, 10, 311, 11)]) == ".... .... .... ...#"
+}
+
+test "with a margin, a strip blocks the cells that it touches, and none that's further off" {
+  rough = Frame { ..four_by_four, margin: 1 }
+  expect picture([rectangle(100, 100, 200, 200)], rough) == ".... ###. ###. ###."
+  expect picture([rectangle(101, 101, 199, 199)], rough) == ".... .... .#.. ...."
 }
 
 test "a sliver that holds no corner or centre of a cell still blocks it" {
@@ -143,7 +149,7 @@ test "a cell is blocked exactly if clipping the strip to it leaves some area" (
   cell_size: SmallSize,
 ) {
   strip = outline(List.filled_by(3, i => (Int(xs[i]), Int(ys[i])))) catch _ { return }
-  area = Grid { west: -1, south: 1, cell_size, columns: 6, rows: 5 }
+  area = Frame { west: -1, south: 1, cell_size, columns: 6, rows: 5 }
   for row in 0..area.rows {
     for column, is_blocked in blocked_cells([strip], area, row) {
       cell = shapes.square(column * cell_size - 1, row * cell_size + 1, cell_size)
@@ -154,7 +160,7 @@ test "a cell is blocked exactly if clipping the strip to it leaves some area" (
 
 test "a strip with bays agrees with clipping too" (reaches: [shapes.Reach; 8], size: SmallSize) {
   strip = shapes.star(reaches)
-  area = Grid { west: 0, south: 0, cell_size: size, columns: 20 / size, rows: 20 / size }
+  area = Frame { west: 0, south: 0, cell_size: size, columns: 20 / size, rows: 20 / size }
   for row in 0..area.rows {
     for column, is_blocked in blocked_cells([strip], area, row) {
       expect is_blocked == (shapes.area_in_square(strip, column * size, row * size, size) > 1e-9)

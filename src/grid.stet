@@ -1,4 +1,5 @@
 // The spreader's grid of square cells. Columns count from the west, and rows from the south.
+import ./frame { Frame }
 import ./geometry { Coordinate, Outline }
 
 pub const max_cells_across = 4096  // The file holds a run's length in 12 bits.
@@ -14,18 +15,15 @@ pub data Grid {
   rows: CellCount,
 }
 
-pub spec fn Grid.covers(self, outline: Outline) -> Bool {
-  every edge in outline.edges {
-    @west <= edge.from.x <= @west + @columns * @cell_size
-      and @south <= edge.from.y <= @south + @rows * @cell_size
-  }
+pub fn Grid.frame(self) -> Frame {
+  Frame { west: @west, south: @south, cell_size: @cell_size, columns: @columns, rows: @rows }
 }
 
 // Returns the smallest grid that starts at the outlines' south-west corner and covers them all, or
 // none if it would have no cells or too many.
 pub fn Grid.covering(outlines: [Outline], cell_size: CellSize) -> Grid? {
   claim if result is some(grid) {
-    grid.cell_size == cell_size and every outline in outlines { grid.covers(outline) }
+    grid.cell_size == cell_size and every outline in outlines { grid.frame().covers(outline) }
   }
 
   corners = outlines.flat_map(outline => outline.edges.map(edge => edge.from))

@@ -53,7 +53,7 @@ spec fn is_faithful(plan: Plan, entry: PlanEntry) -> Bool {
     and plan.jobs.size == entry.products.size
     and (every i, product in entry.products { is_job_for(plan.jobs[i], product, entry.zones) })
     and (every job in plan.jobs {
-      every zone in job.zones { plan.grid.covers(zone.outline) }
+      every zone in job.zones { plan.grid.frame().covers(zone.outline) }
     })
 }
 
@@ -142,7 +142,7 @@ fn read_strips(strips: [StripEntry], area: Grid, edit warnings: List<Text>) -> L
   for index, strip in strips {
     place = label("excluded", index, strip.name)
     outline = read_outline(strip.outline, place)
-    if is_beside(outline, area) {
+    if area.frame().is_beside(outline) {
       warnings.push("{place}: it's outside the grid, so it protects nothing")
     }
 
@@ -199,12 +199,4 @@ fn read_outline(corners: Corners, place: Str) -> Outline {
 
 fn label(list: Str, index: Int, name: Text?) -> Text {
   if name is some(given) { "{list}[{index}] {json.quote(given)}" } else { "{list}[{index}]" }
-}
-
-// Whether the outline is wholly to one side of the grid, as it is if its coordinates were mixed up.
-fn is_beside(outline: Outline, area: Grid) -> Bool {
-  outline.edges.all(edge => edge.east() <= area.west)
-    or outline.edges.all(edge => edge.north() <= area.south)
-    or outline.edges.all(edge => edge.west() >= area.west + area.columns * area.cell_size)
-    or outline.edges.all(edge => edge.south() >= area.south + area.rows * area.cell_size)
 }

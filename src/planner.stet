@@ -37,7 +37,7 @@ spec fn is_safe_layer(layer: Layer, job: Job, plan: Plan) -> Bool {
 spec fn is_excluded(plan: Plan, column: Int, row: Int) -> Bool {
   0 <= column < plan.grid.columns
     and 0 <= row < plan.grid.rows
-    and any strip in plan.strips { exclusion.overlaps(strip, plan.grid, column, row) }
+    and any strip in plan.strips { exclusion.overlaps(strip, plan.grid.frame(), column, row) }
 }
 
 // A map of zeros would be safe. So this says what the cells that aren't excluded do get: the
@@ -114,8 +114,10 @@ pub fn make_map(plan: Plan) -> RateMap {
   claim is_safe(result, plan)
   claim follows_advice(result, plan)
 
-  blocked =
-    List.filled_by(plan.grid.rows, row => exclusion.blocked_cells(plan.strips, plan.grid, row))
+  blocked = List.filled_by(
+    plan.grid.rows,
+    row => exclusion.blocked_cells(plan.strips, plan.grid.frame(), row),
+  )
   RateMap { grid: plan.grid, layers: plan.jobs.map(job => make_layer(job, plan, blocked)) }
 }
 
@@ -135,7 +137,7 @@ fn make_layer(job: Job, plan: Plan, blocked: [List<Bool>]) -> Layer {
 }
 
 fn advice_for(job: Job, grid: Grid) -> List<List<Rate>> {
-  advice.advised_rates(capped_zones(job), grid)
+  advice.advised_rates(capped_zones(job), grid.frame())
 }
 
 // Advice is capped before it's averaged, so that one zone's excess isn't spread on its neighbour.
