@@ -1,22 +1,48 @@
-// The spreader's grid of square cells. Columns count from the west, and rows from the south.
+// The spreader's grid of square cells. Columns count from the left, and rows from the bottom.
 import ./frame { Frame }
-import ./geometry { Coordinate, Outline }
+import ./geometry { Outline, max_coordinate }
+import ./tramline { Site, Tramline, mm_per_cm }
 
 pub const max_cells_across = 4096  // The file holds a run's length in 12 bits.
 
 pub type CellCount = Int where 1 <= it <= max_cells_across
 pub type CellSize = Int where 1 <= it <= 65_535  // In centimetres, which the file holds in 16 bits.
 
-pub data Grid {
-  west: Coordinate,
-  south: Coordinate,
-  cell_size: CellSize,
-  columns: CellCount,
-  rows: CellCount,
-}
+// No two places in a plan are further apart than this many of the smallest cells.
+pub type CellIndex = Int where -3 * max_coordinate <= it <= 3 * max_coordinate
 
+// A tramline sets out an endless pattern of cells. Row 0 has the line along its middle, and the
+// rows count up to the driver's left. Column 0 starts at A, and the columns count up toward B.
+pub data Block { line: Tramline, first_column: CellIndex, first_row: CellIndex }
+
+pub type Place =
+  | upright(Site)  // The rows run east, from this south-west corner.
+  | turned(Block)
+
+pub data Grid { place: Place, cell_size: CellSize, columns: CellCount, rows: CellCount }
+
+// An upright grid's frame is the plan's own. A turned one's has the millimetres of `Tramline.turn`.
 pub fn Grid.frame(self) -> Frame {
-  Frame { west: @west, south: @south, cell_size: @cell_size, columns: @columns, rows: @rows }
+  match @place {
+    :upright(corner) => Frame {
+      west: corner.east,
+      south: corner.north,
+      cell_size: @cell_size,
+      columns: @columns,
+      rows: @rows,
+    }
+    :turned(block) => {
+      side = @cell_size * mm_per_cm
+      Frame {
+        west: block.first_column * side,
+        south: block.first_row * side - side / 2,
+        cell_size: side,
+        columns: @columns,
+        rows: @rows,
+        margin: if block.line.is_slanting() { 1 } else { 0 },
+      }
+    }
+  }
 }
 
 // Returns the smallest grid that starts at the outlines' south-west corner and covers them all, or
@@ -32,8 +58,7 @@ pub fn Grid.covering(outlines: [Outline], cell_size: CellSize) -> Grid? {
   (west, east) = (try xs.min(), try xs.max())
   (south, north) = (try ys.min(), try ys.max())
   Grid {
-    west,
-    south,
+    place: :upright(Site { east: west, north: south }),
     cell_size,
     columns: try CellCount.of((east - west).ceil_div(cell_size)),
     rows: try CellCount.of((north - south).ceil_div(cell_size)),

@@ -1,8 +1,8 @@
-import ./shapes { rectangle }
+import ./shapes { rectangle, upright }
 
 test "the grid starts at the south-west corner, and a part of a cell takes a whole one" {
   expect Grid.covering([rectangle(-50, 20, 0, 40), rectangle(0, 10, 51, 30)], 10)
-    == Grid { west: -50, south: 10, cell_size: 10, columns: 11, rows: 3 }
+    == Grid { place: upright(-50, 10), cell_size: 10, columns: 11, rows: 3 }
 }
 
 test "there's no grid for no outlines, or with more cells across than the file holds" {

@@ -33,7 +33,10 @@ claim before io.save(path, _, _) {
   any io.stat(checked) returned found { checked == path and (found?.size else 0) == 0 }
     or any io.open(opened) returned old_file {
       opened == path and any io.File.read_exact(file, at, _) returned start {
-        file.name == old_file.name and at == 0 and start is some(bytes) and bytes == "FRM1".bytes
+        file.name == old_file.name
+          and at == 0
+          and start is some(bytes)
+          and (bytes == "FRM1".bytes or bytes == "FRM2".bytes)
       }
     }
 }
@@ -115,7 +118,9 @@ fn is_printed_to(path: Path) -> Bool {
 // A map can be made again, even a damaged one, but any other file may be the farmer's only copy.
 fn is_replaceable(path: Path) -> Bool {
   found = io.stat(path) else return true
-  found.size == 0 or io.open(path).read_exact(0, map_file.magic.size) == map_file.magic.bytes
+  found.size == 0
+    or (io.open(path).read_exact(0, map_file.magic_size) is some(start)
+      and map_file.starts_as_map(start))
 }
 
 // Returns the map as it reads back from the saved bytes, so the order counts just what was written.

@@ -6,6 +6,7 @@ import server/scenarios {
 
 import ./grid { Grid }
 import ./rate_table
+import ./shapes { upright }
 
 const wheat: Str = embed "../examples/wheat.json"
 const shown: Str = embed "../examples/wheat.txt"
@@ -204,12 +205,12 @@ test "a second plan in the map's place isn't overwritten, as with `write *.json`
 test "a file is replaced exactly if it's empty or starts as a map does, however damaged" (
   rest: List<u8>,
 ) with scenarios {
-  was = concat([each("", "FRM", "FRM1"), rest])
+  was = concat([each("", "FRM", "FRM1", "FRM2", "FRM3"), rest])
   with_tool(() => {
     expect run_command("write small fresh").exit_code == 0
     write_file("map", was)
     run = run_command("write small map")
-    if was.is_empty() or was.starts_with("FRM1") {
+    if was.is_empty() or was.starts_with("FRM1") or was.starts_with("FRM2") {
       expect run.exit_code == 0 and read_file_bytes("map") == read_file_bytes("fresh")
     } else {
       expect run == failure(2, "map: this isn't a rate map, so it won't be replaced")
@@ -332,7 +333,8 @@ test "the saved map, the order and the warnings match a plain model" (
     run = run_command("write plan map")
     map = map_file.decode(read_file_bytes("map") else panic("{run.stderr}"))
     (columns, rows) = ((east - west + 3) / 4, (north - south + 3) / 4)
-    expect map.grid == Grid { west: 100 * west, south: 100 * south, cell_size: 400, columns, rows }
+    expect map.grid
+      == Grid { place: upright(100 * west, 100 * south), cell_size: 400, columns, rows }
     lines = run_command("show map").stdout.lines().map(line => copy line)
     layer = map.layers[0]
     expect layer.rates.size <= count

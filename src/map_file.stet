@@ -5,12 +5,20 @@ import crc
 import cursor { Cursor }
 import ./advice { Rate }
 import ./geometry { Coordinate }
-import ./grid { CellCount, CellSize, Grid }
+import ./grid { Block, CellCount, CellIndex, CellSize, Grid, Place }
 import ./packing { PackedLayer, PackedMap }
 import ./rate_map { BagSize, Product, ProductName, RateMap, is_table }
 import ./rate_table { max_rates }
+import ./tramline { Site, Tramline }
 
-pub const magic = "FRM1"
+// A turned map starts differently, so that an older reader can't spread it at the wrong angle.
+const upright_magic = "FRM1"
+const turned_magic = "FRM2"
+pub const magic_size = 4
+
+pub fn starts_as_map(file: [u8]) -> Bool {
+  file.starts_with(upright_magic) or file.starts_with(turned_magic)
+}
 
 pub table Damage | message: Str {
   not_a_map      | "this isn't a rate map"
@@ -40,15 +48,32 @@ spec fn file_bytes(packed: PackedMap) -> [u8] {
 }
 
 spec fn map_bytes(packed: PackedMap) -> [u8] {
-  magic.bytes + grid_bytes(packed.grid) + layers_bytes(packed.layers)
+  grid_bytes(packed.grid) + layers_bytes(packed.layers)
 }
 
-spec fn grid_bytes(grid: Grid) -> List<u8> {
-  be32(u32.wrap(grid.west))
-    + be32(u32.wrap(grid.south))
+spec fn grid_bytes(grid: Grid) -> [u8] {
+  place_bytes(grid.place)
     + be16(u16(grid.cell_size))
     + be16(u16(grid.columns))
     + be16(u16(grid.rows))
+}
+
+spec fn place_bytes(place: Place) -> [u8] {
+  match place {
+    :upright(corner) => upright_magic.bytes + site_bytes(corner)
+    :turned(block) => turned_magic.bytes + block_bytes(block)
+  }
+}
+
+spec fn block_bytes(block: Block) -> List<u8> {
+  site_bytes(block.line.a)
+    + site_bytes(block.line.b)
+    + be64(u64.wrap(block.first_column))
+    + be64(u64.wrap(block.first_row))
+}
+
+spec fn site_bytes(site: Site) -> List<u8> {
+  be32(u32.wrap(site.east)) + be32(u32.wrap(site.north))
 }
 
 spec fn layers_bytes(layers: [PackedLayer]) -> List<u8> {
@@ -84,6 +109,7 @@ spec fn words_bytes(words: [u16]) -> List<u8> { words.flat_map(be16) }
 
 spec fn be16(n: u16) -> List<u8> { big_endian_bytes(Int(n), 2) }
 spec fn be32(n: u32) -> List<u8> { big_endian_bytes(Int(n), 4) }
+spec fn be64(n: u64) -> List<u8> { big_endian_bytes(Int(n), 8) }
 
 // ## Writing
 
@@ -91,7 +117,7 @@ pub fn encode(map: RateMap) -> List<u8> {
   claim holds(result, map)
 
   packed = packing.pack(map)
-  var out = copy magic.bytes
+  var out = List<u8>()
   put_grid(edit out, packed.grid)
   out.push(u8(packed.layers.size))
   spec head = out
@@ -108,11 +134,30 @@ pub fn encode(map: RateMap) -> List<u8> {
 fn put_grid(edit out: List<u8>, grid: Grid) {
   claim out == old out + grid_bytes(grid)
 
-  out.put_be32(u32.wrap(grid.west))
-  out.put_be32(u32.wrap(grid.south))
+  match grid.place {
+    :upright(corner) => {
+      out.extend(upright_magic)
+      put_site(edit out, corner)
+    }
+    :turned(block) => {
+      out.extend(turned_magic)
+      put_site(edit out, block.line.a)
+      put_site(edit out, block.line.b)
+      out.put_be64(u64.wrap(block.first_column))
+      out.put_be64(u64.wrap(block.first_row))
+    }
+  }
+
   out.put_be16(u16(grid.cell_size))
   out.put_be16(u16(grid.columns))
   out.put_be16(u16(grid.rows))
+}
+
+fn put_site(edit out: List<u8>, site: Site) {
+  claim out == old out + site_bytes(site)
+
+  out.put_be32(u32.wrap(site.east))
+  out.put_be32(u32.wrap(site.north))
 }
 
 fn put_layer(edit out: List<u8>, layer: PackedLayer) {

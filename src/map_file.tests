@@ -1,9 +1,10 @@
 import ./rate_map { Layer }
 import ./rate_table { Level }
+import ./shapes { turned, upright }
 
 fn sample() -> RateMap {
   RateMap {
-    grid: Grid { west: -2, south: 258, cell_size: 1000, columns: 3, rows: 2 },
+    grid: Grid { place: upright(-2, 258), cell_size: 1000, columns: 3, rows: 2 },
     layers: [
       Layer(Product { name: "N", max_rate: 300, bag_kg: 25 }, [0, 80, 300], [[0, 1, 1], [2, 2, 2]]),
     ],
@@ -21,10 +22,26 @@ const by_hand: List<u8> = concat([
   [0x00, 0x00, 0x00, 0x11, 0x00, 0x22],  // 44: runs
 ])
 
+fn turned_sample() -> RateMap {
+  RateMap {
+    ..sample(),
+    grid: Grid { ..sample().grid, place: turned((-2, 258), (7, 258), -3, 5_000_000_000) },
+  }
+}
+
+const turned_by_hand: List<u8> = concat([
+  "FRM2",
+  [0xff, 0xff, 0xff, 0xfe, 0, 0, 1, 2],              // 4: A
+  [0, 0, 0, 7, 0, 0, 1, 2],                          // 12: B
+  [0xff, 0xff, 0xff, 0xff, 0xff, 0xff, 0xff, 0xfd],  // 20: first column
+  [0, 0, 0, 1, 0x2a, 0x05, 0xf2, 0x00],              // 28: first row
+  by_hand[12..],
+])
+
 fn sealed(bytes: [u8]) -> List<u8> { concat([bytes, crc.crc32(0, bytes).be_bytes()]) }
 
-fn with_byte(at: Int, byte: u8) -> List<u8> {
-  var bytes = copy by_hand
+fn with_byte(at: Int, byte: u8, original: [u8] = by_hand) -> List<u8> {
+  var bytes = copy original
   bytes[at] = byte
   sealed(bytes)
 }
@@ -32,6 +49,8 @@ fn with_byte(at: Int, byte: u8) -> List<u8> {
 test "the format, worked by hand" {
   expect encode(sample()) == sealed(by_hand)
   expect decode(sealed(by_hand)) == sample()
+  expect encode(turned_sample()) == sealed(turned_by_hand)
+  expect decode(sealed(turned_by_hand)) == turned_sample()
 }
 
 type Few = Int where 1 <= it <= 4
@@ -57,7 +76,7 @@ fn damage_of(file: [u8]) -> Damage? {
 }
 
 test "any flipped bit or lost ending is noticed" {
-  file = encode(sample())
+  file = encode(each(sample(), turned_sample()))
   for at in 0..file.size {
     expected = if at < 4 { Damage.not_a_map } else { Damage.bad_checksum }
     expect damage_of(file[..at]) == expected
@@ -86,10 +105,23 @@ test "an impossible file is refused even if its checksum is right" {
   expect decode(sealed(by_hand + [0])) fails :trailing_bytes
 }
 
+test "an impossible tramline or place is refused, and so is a map with the other kind's start" {
+  expect decode(with_byte(each(4, 8, 12, 16, 20, 28), 0x7f, turned_by_hand)) fails :bad_grid
+  expect decode(sealed(concat([
+    turned_by_hand[..12],
+    turned_by_hand[4..12],
+    turned_by_hand[20..],
+  ]))) fails :bad_grid
+  expect decode(with_byte(3, '1', turned_by_hand)) fails :bad_grid
+  expect decode(with_byte(3, '2')) fails :bad_grid
+  expect decode(with_byte(3, '3', turned_by_hand)) fails :not_a_map
+}
+
 test "with any byte changed and a right checksum, a file is refused or is a whole map" {
-  for at in 0..by_hand.size {
+  original = each(by_hand, turned_by_hand)
+  for at in 0..original.size {
     for byte in 0..256 {
-      map = decode(with_byte(at, u8(byte))) catch _ { continue }
+      map = decode(with_byte(at, u8(byte), original)) catch _ { continue }
       expect decode(encode(map)) == map
     }
   }

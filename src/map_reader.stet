@@ -34,7 +34,7 @@ fn read_file(file: [u8]) -> PackedMap fails Damage {
     if file == file_bytes(packed) and is_writable(packed) { succeeds and result == packed }
   }
 
-  if not file.starts_with(magic) { fail :not_a_map }
+  if not starts_as_map(file) { fail :not_a_map }
   end = file.size - 4
   prove every packed: PackedMap {
     if file == file_bytes(packed) {
@@ -57,7 +57,6 @@ fn read_map(bytes: [u8]) -> PackedMap {
   }
 
   var input = cursor.new(bytes)
-  if input.bytes(magic.size) != magic.bytes { fail Damage.not_a_map }
   grid = read_grid(edit input)
   layers = read_layers(edit input, grid)
   if not input.is_at_end() { fail Damage.trailing_bytes }
@@ -70,12 +69,48 @@ fn read_grid(edit input: Cursor) -> Grid {
     if (old input.rest).starts_with(grid_bytes(grid)) { succeeds and result == grid }
   }
 
-  west = Coordinate.of(i32.wrap(input.be32())) else fail Damage.bad_grid
-  south = Coordinate.of(i32.wrap(input.be32())) else fail Damage.bad_grid
+  place = read_place(edit input)
   cell_size = CellSize.of(input.be16()) else fail Damage.bad_grid
   columns = CellCount.of(input.be16()) else fail Damage.bad_grid
   rows = CellCount.of(input.be16()) else fail Damage.bad_grid
-  Grid { west, south, cell_size, columns, rows }
+  Grid { place, cell_size, columns, rows }
+}
+
+fn read_place(edit input: Cursor) -> Place {
+  claim if succeeds { old input.rest == place_bytes(result) + input.rest }
+  claim every place: Place {
+    if (old input.rest).starts_with(place_bytes(place)) { succeeds and result == place }
+  }
+
+  magic = input.bytes(magic_size)
+  if magic == upright_magic.bytes { return :upright(read_site(edit input)) }
+  if magic == turned_magic.bytes { return :turned(read_block(edit input)) }
+  fail Damage.not_a_map
+}
+
+fn read_block(edit input: Cursor) -> Block {
+  claim if succeeds { old input.rest == block_bytes(result) + input.rest }
+  claim every block: Block {
+    if (old input.rest).starts_with(block_bytes(block)) { succeeds and result == block }
+  }
+
+  a = read_site(edit input)
+  b = read_site(edit input)
+  if a == b { fail Damage.bad_grid }
+  first_column = CellIndex.of(Int.wrap(input.be64())) else fail Damage.bad_grid
+  first_row = CellIndex.of(Int.wrap(input.be64())) else fail Damage.bad_grid
+  Block { line: Tramline { a, b }, first_column, first_row }
+}
+
+fn read_site(edit input: Cursor) -> Site {
+  claim if succeeds { old input.rest == site_bytes(result) + input.rest }
+  claim every site: Site {
+    if (old input.rest).starts_with(site_bytes(site)) { succeeds and result == site }
+  }
+
+  east = Coordinate.of(i32.wrap(input.be32())) else fail Damage.bad_grid
+  north = Coordinate.of(i32.wrap(input.be32())) else fail Damage.bad_grid
+  Site { east, north }
 }
 
 fn read_layers(edit input: Cursor, grid: Grid) -> List<PackedLayer> {

@@ -1,7 +1,9 @@
+import ./shapes { upright }
+
 fn packed_row(row: List<u16>) -> PackedMap {
   product = Product { name: "N", max_rate: 90, bag_kg: 1 }
   PackedMap {
-    grid: Grid { west: 0, south: 0, cell_size: 100, columns: 3, rows: 1 },
+    grid: Grid { place: upright(0, 0), cell_size: 100, columns: 3, rows: 1 },
     layers: [PackedLayer { product, rates: [0, 90], rows: [row] }],
   }
 }

@@ -1,4 +1,4 @@
-import ./shapes { outline, rectangle }
+import ./shapes { outline, rectangle, upright }
 
 const sample: Str = embed "../test/small.json"
 
@@ -22,7 +22,7 @@ test "a plan is read into centimetres, with each product's own zones" {
   }
 
   plan = Plan {
-    grid: Grid { west: -100, south: 0, cell_size: 250, columns: 4, rows: 3 },
+    grid: Grid { place: upright(-100, 0), cell_size: 250, columns: 4, rows: 3 },
     rate_count: 4,
     strips: [outline([(0, 100), (100, 100), (100, 200)])],
     jobs: [urea, potash],

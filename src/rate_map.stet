@@ -16,7 +16,7 @@ pub fn is_product_name(name: Str) -> Bool {
 
 pub data Product { name: ProductName, max_rate: Rate, bag_kg: BagSize }
 
-// One product's table of rates, and each cell's place in it, in rows from the south.
+// One product's table of rates, and each cell's place in it, in rows from the bottom.
 pub type Layer {
   pub readonly product: Product,
   pub readonly rates: List<Rate>,

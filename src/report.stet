@@ -2,6 +2,7 @@
 import ./geometry { Metres }
 import ./grid { CellSize, Grid }
 import ./rate_map { Layer, RateMap }
+import ./tramline { Tramline }
 
 // A character for each place in a table.
 const symbols = ".123456789ABCDEF"
@@ -28,7 +29,7 @@ spec fn amount_text(layer: Layer, cell_size: CellSize) -> [u8] {
     + ")".bytes
 }
 
-// Returns the grid's position, each product's map with north at the top, and the order.
+// Returns the grid's position, each product's map as it's seen from above, and the order.
 pub fn full(map: RateMap) -> Text {
   claim result.bytes.ends_with("\n".bytes + order_text(map))
 
@@ -99,8 +100,19 @@ pub fn warnings(map: RateMap) -> List<Text> {
 
 fn describe(grid: Grid) -> Text {
   size = "{grid.columns} x {grid.rows} cells of {metres(grid.cell_size)} m"
-  "{size}, north at the top, south-west corner at ({metres(grid.west)}, {metres(grid.south)})"
+  match grid.place {
+    :upright(corner) =>
+      "{size}, north at the top, south-west corner at {point(corner.east, corner.north)}"
+    :turned(block) => {
+      Tramline { a, b } = block.line
+      line = "tramline from {point(a.east, a.north)} to {point(b.east, b.north)}"
+      (east, north) = block.line.turn_back(grid.frame().west, grid.frame().south)
+      "{size}, {line} running left to right, bottom left corner at {point(east, north)}"
+    }
+  }
 }
+
+fn point(east: Int, north: Int) -> Text { "({metres(east)}, {metres(north)})" }
 
 fn metres(centimetres: Int) -> Text { Metres.units(centimetres).text().without_trailing_zeros() }
 

@@ -1,5 +1,17 @@
-// Outlines for the tests of other modules.
+// Outlines and places for the tests of other modules.
 import ./geometry { Outline, Point }
+import ./grid { Block, Place }
+import ./tramline { Site, Tramline }
+
+pub fn line(a: (Int, Int), b: (Int, Int)) -> Tramline {
+  Tramline { a: Site { east: a.0, north: a.1 }, b: Site { east: b.0, north: b.1 } }
+}
+
+pub fn upright(west: Int, south: Int) -> Place { :upright(Site { east: west, north: south }) }
+
+pub fn turned(a: (Int, Int), b: (Int, Int), first_column: Int, first_row: Int) -> Place {
+  :turned(Block { line: line(a, b), first_column, first_row })
+}
 
 pub fn outline(corners: [(Int, Int)]) -> Outline {
   Outline(corners.map(((x, y)) => Point { x, y }))

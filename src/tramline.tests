@@ -1,8 +1,5 @@
 import ./geometry { max_coordinate }
-
-fn line(a: (Int, Int), b: (Int, Int)) -> Tramline {
-  Tramline { a: Site { east: a.0, north: a.1 }, b: Site { east: b.0, north: b.1 } }
-}
+import ./shapes { line }
 
 test "a point is measured ahead of A and to the driver's left, in millimetres" {
   point = Point { x: 13, y: 21 }
