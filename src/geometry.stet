@@ -45,10 +45,17 @@ fn Edge.separates(self, other: Edge) -> Bool {
   @side_of(other.from.x, other.from.y).sign() * @side_of(other.to.x, other.to.y).sign() < 0
 }
 
-// A closed ring of edges, which goes the same way around all of its inside. It may touch itself.
+// A closed ring of edges, which may touch itself. One from `new` goes the same way around all of
+// its inside.
 pub type Outline { pub readonly edges: List<Edge> }
-  claim every edge in @edges { edge.from != edge.to }
-  claim is_chain(@edges) and @edges.size > 0 and @edges[@edges.size - 1].to == @edges[0].from
+  claim is_ring(@edges)
+
+pub spec fn is_ring(edges: [Edge]) -> Bool {
+  (every edge in edges { edge.from != edge.to })
+    and is_chain(edges)
+    and edges.size > 0
+    and edges[edges.size - 1].to == edges[0].from
+}
 
 pub spec fn is_chain(edges: [Edge]) -> Bool {
   every i in 1..edges.size { edges[i - 1].to == edges[i].from }
@@ -97,6 +104,14 @@ pub fn Outline.new(corners: [Point]) -> Outline {
   if goes_both_ways(passes) { fail BadOutline.crosses_itself }
   if has_undone_loop(edges, passes) { fail BadOutline.undoes_itself }
   if passes.all((_, count) => count == 0) { fail BadOutline.no_area }
+  Outline { edges }
+}
+
+// For an accepted outline whose corners were rounded. Close edges may now cross, which is no
+// mistake of the farmer's, so it isn't checked again.
+pub fn Outline.rounded(take edges: List<Edge>) -> Outline {
+  proved require is_ring(edges)
+
   Outline { edges }
 }
 

@@ -45,11 +45,18 @@ pub fn Grid.frame(self) -> Frame {
   }
 }
 
-// Returns the smallest grid that starts at the outlines' south-west corner and covers them all, or
-// none if it would have no cells or too many.
-pub fn Grid.covering(outlines: [Outline], cell_size: CellSize) -> Grid? {
+pub fn Grid.tramline(self) -> Tramline? {
+  if @place is :turned(block) { block.line } else { none }
+}
+
+// Returns the smallest grid that covers the outlines, or none if it would have no cells or too
+// many. With no tramline, it starts at their south-west corner. With one, they have to be turned
+// already.
+pub fn Grid.covering(outlines: [Outline], cell_size: CellSize, line: Tramline? = none) -> Grid? {
   claim if result is some(grid) {
-    grid.cell_size == cell_size and every outline in outlines { grid.frame().covers(outline) }
+    grid.cell_size == cell_size
+      and grid.tramline() == line
+      and every outline in outlines { grid.frame().covers(outline) }
   }
 
   corners = outlines.flat_map(outline => outline.edges.map(edge => edge.from))
@@ -57,10 +64,31 @@ pub fn Grid.covering(outlines: [Outline], cell_size: CellSize) -> Grid? {
   ys = corners.map(corner => corner.y)
   (west, east) = (try xs.min(), try xs.max())
   (south, north) = (try ys.min(), try ys.max())
+  if line is some(given) {
+    side = cell_size * mm_per_cm
+    (first_column, columns) = try span(west, east, side)
+    (first_row, rows) = try span(south + side / 2, north + side / 2, side)
+    return Grid {
+      place: :turned(Block { line: given, first_column, first_row }),
+      cell_size,
+      columns,
+      rows,
+    }
+  }
+
   Grid {
     place: :upright(Site { east: west, north: south }),
     cell_size,
     columns: try CellCount.of((east - west).ceil_div(cell_size)),
     rows: try CellCount.of((north - south).ceil_div(cell_size)),
   }
+}
+
+// Of cells that start at each multiple of `side`, returns the first that's needed, and how many.
+fn span(low: Int, high: Int, side: Int) -> (Int, CellCount)? {
+  first = low.floor_div(side)
+
+  // Rounding can flatten a sliver of a zone onto the line between two cells, and it still needs
+  // one.
+  (first, try CellCount.of(max(high.ceil_div(side) - first, 1)))
 }

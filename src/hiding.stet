@@ -15,7 +15,8 @@ const same_height = 1e-15
 // The part of an outline's edge that's in a band. Its ends are in fixed-point units.
 data Piece { border: Border, bottom_x: i128, top_x: i128 }
 
-// Returns, for each outline, whether the later ones cover more than 99% of its area.
+// Returns, for each outline, whether the later ones cover more than 99% of its area. They have to
+// be as the plan draws them, and not turned.
 pub fn find_hidden(outlines: [Outline]) -> List<Bool> {
   showing = areas_showing(outlines)
   List.filled_by(outlines.size, i => showing[i] < 0.01 * areas_showing(outlines[i..i + 1])[0])

@@ -1,27 +1,32 @@
 // Reads and checks the farmer's plan, which is JSON. README.md describes its fields.
 import json { Json }
 import ./advice { Rate, Zone }
-import ./geometry { Metres, Outline, Point }
+import ./geometry { Edge, Metres, Outline, Point }
 import ./grid { Grid }
 import ./hiding
 import ./planner { Job, Plan }
 import ./rate_map { BagSize, Product, ProductName }
 import ./rate_table { RateCount, RateStep }
+import ./tramline { Site, Tramline }
 
 type Position = Metres
   where -20_000_000 <= it <= 20_000_000, "must be within 20,000,000 metres of zero"
 
 type CellSide = Metres where 0.01 <= it <= 655.35, "must be 0.01 to 655.35 metres"
 type Corners = List<(Position, Position)>
+type TramlineEntry = Corners where it.size == 2 and it[0] != it[1], "must be two different points"
 
 // `excluded` has no default, so that a plan can't leave its strips out by accident.
-data PlanEntry is Json {
+data PlanEntry {
   cell_size: CellSide,
   rate_count: RateCount,
+  tramline: TramlineEntry?,
   products: List<ProductEntry>,
   zones: List<ZoneEntry>,
   excluded: List<StripEntry>,
 }
+
+PlanEntry is Json { null_is_none = false }
 
 data ProductEntry {
   name: ProductName,
@@ -38,7 +43,8 @@ pub data Reading { plan: Plan, warnings: List<Text> }
 
 pub data BadPlan { message: Text }
 
-// The plan has all that the JSON says: every strip, every limit, and every zone's rates, in order.
+// The plan has all that the JSON says: the tramline, every strip, every limit, and every zone's
+// rates, in order.
 pub spec fn says(source: [u8], plan: Plan) -> Bool {
   any entry: PlanEntry {
     json.means_strictly(json.unmarked(source), entry) and is_faithful(plan, entry)
@@ -46,18 +52,29 @@ pub spec fn says(source: [u8], plan: Plan) -> Bool {
 }
 
 spec fn is_faithful(plan: Plan, entry: PlanEntry) -> Bool {
+  line = plan.grid.tramline()
   plan.grid.cell_size == entry.cell_size.units
+    and is_given(line, entry.tramline)
     and plan.rate_count == entry.rate_count
     and plan.strips.size == entry.excluded.size
-    and (every i, strip in entry.excluded { is_drawn(plan.strips[i], strip.outline) })
+    and (every i, strip in entry.excluded { is_seen(plan.strips[i], strip.outline, line) })
     and plan.jobs.size == entry.products.size
-    and (every i, product in entry.products { is_job_for(plan.jobs[i], product, entry.zones) })
+    and (every i, product in entry.products {
+      is_job_for(plan.jobs[i], product, entry.zones, line)
+    })
     and (every job in plan.jobs {
       every zone in job.zones { plan.grid.frame().covers(zone.outline) }
     })
 }
 
-spec fn is_job_for(job: Job, product: ProductEntry, zones: [ZoneEntry]) -> Bool {
+spec fn is_given(found: Tramline?, entry: TramlineEntry?) -> Bool {
+  points = entry else return found is none
+  found is some(line)
+    and (line.a.east, line.a.north) == (points[0].0.units, points[0].1.units)
+    and (line.b.east, line.b.north) == (points[1].0.units, points[1].1.units)
+}
+
+spec fn is_job_for(job: Job, product: ProductEntry, zones: [ZoneEntry], line: Tramline?) -> Bool {
   rated = zones.filter(zone => zone.rates.has(product.name))
   job.product.name == product.name
     and job.product.max_rate == product.max_rate
@@ -66,12 +83,20 @@ spec fn is_job_for(job: Job, product: ProductEntry, zones: [ZoneEntry]) -> Bool 
     and job.zones.size == rated.size
     and every i, zone in rated {
       zone.rates.get(product.name) == job.zones[i].rate
-        and is_drawn(job.zones[i].outline, zone.outline)
+        and is_seen(job.zones[i].outline, zone.outline, line)
     }
 }
 
+spec fn is_seen(outline: Outline, corners: [(Position, Position)], line: Tramline?) -> Bool {
+  tramline.is_view(outline.edges, drawn_edges(corners), line)
+}
+
 spec fn is_drawn(outline: Outline, corners: [(Position, Position)]) -> Bool {
-  outline.edges == geometry.edges_of(corners.map(((x, y)) => Point { x: x.units, y: y.units }))
+  outline.edges == drawn_edges(corners)
+}
+
+spec fn drawn_edges(corners: [(Position, Position)]) -> [Edge] {
+  geometry.edges_of(corners.map(((x, y)) => Point { x: x.units, y: y.units }))
 }
 
 pub fn read(source: [u8]) -> Reading fails BadPlan {
@@ -80,16 +105,21 @@ pub fn read(source: [u8]) -> Reading fails BadPlan {
   entry = json.decode_strict<PlanEntry>(source) catch e { fail BadPlan { message: "{e}" } }
   check_products(entry.products)
   var warnings = List<Text>()
-  outlines = read_zones(entry.zones, entry.products, edit warnings)
-  area = Grid.covering(outlines, entry.cell_size.units) else fail BadPlan {
+  line = entry.tramline.map(points => Tramline { a: site(points[0]), b: site(points[1]) })
+  drawn = read_zones(entry.zones, entry.products, edit warnings)
+  outlines = drawn.map(outline => tramline.view(outline, line))
+  area = Grid.covering(outlines, entry.cell_size.units, line) else fail BadPlan {
     message: "the zones are more than {grid.max_cells_across} cells across, which is the most that the file holds",
   }
 
   strips = read_strips(entry.excluded, area, edit warnings)
-  warn_of_hidden_zones(entry, outlines, edit warnings)
-  jobs = entry.products.map(product => job_for(product, entry.zones, outlines))
+  warn_of_hidden_zones(entry, drawn, edit warnings)
+  turned_to: ProofOnly<Tramline?> = proof_only(line)
+  jobs = entry.products.map(product => job_for(product, entry.zones, outlines, turned_to))
   Reading { plan: Plan { grid: area, rate_count: entry.rate_count, strips, jobs }, warnings }
 }
+
+fn site(point: (Position, Position)) -> Site { Site { east: point.0.units, north: point.1.units } }
 
 fn check_products(products: [ProductEntry]) {
   if not (1 <= products.size <= rate_map.max_products) {
@@ -135,13 +165,14 @@ fn read_zones(
 
 fn read_strips(strips: [StripEntry], area: Grid, edit warnings: List<Text>) -> List<Outline> {
   claim if succeeds {
-    result.size == strips.size and every i, strip in strips { is_drawn(result[i], strip.outline) }
+    result.size == strips.size
+      and every i, strip in strips { is_seen(result[i], strip.outline, area.tramline()) }
   }
 
   var outlines = List<Outline>()
   for index, strip in strips {
     place = label("excluded", index, strip.name)
-    outline = read_outline(strip.outline, place)
+    outline = tramline.view(read_outline(strip.outline, place), area.tramline())
     if area.frame().is_beside(outline) {
       warnings.push("{place}: it's outside the grid, so it protects nothing")
     }
@@ -173,10 +204,15 @@ fn warn_of_hidden_zones(entry: PlanEntry, outlines: [Outline], edit warnings: Li
   }
 }
 
-fn job_for(entry: ProductEntry, zones: [ZoneEntry], outlines: [Outline]) -> Job {
+fn job_for(
+  entry: ProductEntry,
+  zones: [ZoneEntry],
+  outlines: [Outline],
+  line: ProofOnly<Tramline?>,
+) -> Job {
   require outlines.size == zones.size
-  proved require every i, zone in zones { is_drawn(outlines[i], zone.outline) }
-  claim is_job_for(result, entry, zones)
+  proved require every i, zone in zones { is_seen(outlines[i], zone.outline, line) }
+  claim is_job_for(result, entry, zones, line)
   claim every zone in result.zones { outlines.has(zone.outline) }
 
   product = Product { name: entry.name, max_rate: entry.max_rate, bag_kg: entry.bag_kg }

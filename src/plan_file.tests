@@ -97,3 +97,35 @@ test "a value that's out of range, or a misspelled field, is refused" {
   expect refusal(`"name": "urea"`, `"name": ""`).ends_with("with no control characters")
   expect refusal("rate_step", "step").ends_with("Did you mean rate_step?")
 }
+
+fn with_tramline(points: Str) -> Text {
+  sample.replace(`"zones"`, `"tramline": ` + points + `, "zones"`)
+}
+
+test "a tramline that's anything but two different points is refused by name" {
+  points = each(
+    "null",
+    "[]",
+    "[[0, 0]]",
+    "[[0, 0], [1, 1], [2, 2]]",
+    "[[1, 2], [1.0, 2.00]]",
+    "[0, 1]",
+    `"north"`,
+    "[[0, 0], [1]]",
+    "[[0, 0], [1, 1, 1]]",
+    "[[0, 0], null]",
+    "[[0, 0], [0.001, 1]]",
+    "[[0, 0], [20000000.01, 1]]",
+  )
+
+  _ = read(with_tramline(points)) catch e {
+    expect e.message.starts_with(`"tramline`)
+    return
+  }
+
+  panic("it was accepted")
+}
+
+test "a zone's or a strip's name may still be null" {
+  expect refusal(each(`"hill"`, `"ditch"`), "null") == "accepted"
+}

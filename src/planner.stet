@@ -9,7 +9,7 @@ import ./rate_table { Level, Limits, RateCount, RateStep }
 // One product to spread, and the zones that the adviser gave a rate for it.
 pub data Job { product: Product, rate_step: RateStep, zones: List<Zone> }
 
-// The grid has to cover every job's zones.
+// The strips and the zones are in the grid's frame, which has to cover every job's zones.
 pub data Plan { grid: Grid, rate_count: RateCount, strips: List<Outline>, jobs: List<Job> }
   where 1 <= jobs.size <= max_products
 
