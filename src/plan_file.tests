@@ -129,3 +129,25 @@ test "a tramline that's anything but two different points is refused by name" {
 test "a zone's or a strip's name may still be null" {
   expect refusal(each(`"hill"`, `"ditch"`), "null") == "accepted"
 }
+
+test "the tramline has no say in which outlines are accepted, or which zones are hidden" {
+  // Turning flattens this sliver, and leaves it no area that could be hidden.
+  sliver = "[[0, 0], [9.01, 0.01], [9, 0.01]]"
+  cover = `{"rates": {"urea": 0}, "outline": [[-1, -1], [10, -1], [10, 6], [-1, 6]]}`
+  source = with_tramline("[[0, 0], [9, 0.01]]")
+    .replace("[[0, 1], [1, 1], [1, 2]]", sliver)
+    .replace("[[-1, 0], [9, 0], [9, 5], [-1, 5]]", sliver)
+    .replace("[[0, 0], [4.01, 0], [0, 6]]}", "[[0, 1], [4, 1], [0, 9]]}, {cover}")
+  reading = read(source)
+  expect reading.plan.strips[0].edges.all(edge => edge.from.y == 0)
+  expect reading.warnings == [`zones[0] "hill": later zones hide its rate for urea`]
+}
+
+test "a strip is outside a turned grid if it's to one side of that, wherever north is" {
+  // The grid is a diamond, and these are beyond its north-west side and in its southern corner.
+  diamond = with_tramline("[[0, 0], [1, 1]]")
+  expect read(diamond.replace("[[0, 1], [1, 1], [1, 2]]", "[[-4, 6], [0, 10], [-4, 10]]")).warnings
+    == [`excluded[0] "ditch": it's outside the grid, so it protects nothing`]
+  expect read(diamond.replace("[[0, 1], [1, 1], [1, 2]]", "[[3, -2], [4, -2], [4, -3]]")).warnings
+    == []
+}

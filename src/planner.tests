@@ -1,4 +1,5 @@
-import ./shapes { rectangle }
+import ./shapes { Ring, rectangle }
+import ./tramline { Tramline }
 
 // Plans one row of 100 cm cells, from zones and strips that are given by their west and east sides.
 fn spread(
@@ -46,4 +47,112 @@ test "advice above the maximum is capped before it's averaged" {
 
 test "a cell that was advised nothing gets nothing" {
   expect spread([(0, 100, 5), (200, 300, 0), (300, 400, 5)]) == [5, 0, 0, 5]
+}
+
+// The model of a turned grid leaves the outlines where they're drawn, and lays each cell on the
+// ground with sines and cosines. The cells are tiny, so that slivers and rounding matter.
+type Near = Int where -12 <= it <= 12
+type SmallSize = Int where 1 <= it <= 7
+data Triangle { xs: [Near; 3], ys: [Near; 3] }
+
+fn Triangle.outline(self) -> Outline? {
+  shapes.outline(List.filled_by(3, i => (Int(@xs[i]), Int(@ys[i])))) catch _ { return none }
+}
+
+// A may be 100 m away. Half of the lines run due north, south, east or west.
+data Heading { a: (Near, Near), way: (Near, Near), is_far: Bool, is_due: Bool }
+
+fn Heading.line(self) -> Tramline? {
+  (x, y) =
+    (Int(@a.0) * (if @is_far { 833 } else { 1 }), Int(@a.1) * (if @is_far { 831 } else { 1 }))
+  var east = Int(@way.0), north = Int(@way.1)
+  if @is_due {
+    if east.abs() > north.abs() { north = 0 } else { east = 0 }
+  }
+
+  if east == 0 and north == 0 { return none }
+  shapes.line((x, y), (x + east, y + north))
+}
+
+// The ground under these cells of a turned grid, and under `extra` centimetres all around them.
+fn ground(grid: Grid, columns: (Int, Int), rows: (Int, Int), extra: F64 = 0.0) -> Ring {
+  :turned(block) = grid.place else panic("there's a tramline")
+  Tramline { a, b } = block.line
+  (angle, size) = (F64(b.north - a.north).atan2(F64(b.east - a.east)), F64(grid.cell_size))
+  back = F64(block.first_column + columns.0) * size - extra
+  front = F64(block.first_column + columns.1) * size + extra
+  right = (F64(block.first_row + rows.0) - 0.5) * size - extra
+  left = (F64(block.first_row + rows.1) - 0.5) * size + extra
+  [(back, right), (front, right), (front, left), (back, left)].map(
+    ((x, y)) => (
+      F64(a.east) + x * angle.cos() - y * angle.sin(),
+      F64(a.north) + x * angle.sin() + y * angle.cos(),
+    )
+  )
+}
+
+fn shared_area(ring: Ring, shape: Outline) -> F64 {
+  shapes.ring_area(shapes.clip_to_convex(ring, shape))
+}
+
+test "a turned cell gets nothing if it overlaps a strip on the ground, and its rate if it's clear" (
+  heading: Heading,
+  triangle: Triangle,
+  size: SmallSize,
+) {
+  line = heading.line() else return
+  strip = triangle.outline() else return
+  field = tramline.view(rectangle(-30, -30, 30, 30), line)
+  job = Job {
+    product: Product { name: "urea", max_rate: 100, bag_kg: 1 },
+    rate_step: 100,
+    zones: [Zone { outline: field, rate: 100 }],
+  }
+
+  grid = Grid.covering([field], size, line) else panic("it's small")
+  map = make_map(Plan { grid, rate_count: 2, strips: [tramline.view(strip, line)], jobs: [job] })
+  allowance = if line.is_slanting() { 0.2 } else { 0.0 }
+  for row, levels in map.layers[0].rows {
+    for column, level in levels {
+      cell = ground(map.grid, (column, column + 1), (row, row + 1))
+      if shared_area(cell, strip) > 1e-9 { expect level == 0 }
+
+      around = ground(map.grid, (column, column + 1), (row, row + 1), allowance)
+      is_in_field = cell.all(((x, y)) => x.abs() < 29.0 and y.abs() < 29.0)
+      if is_in_field and shared_area(around, strip) <= 1e-9 { expect level == 1 }
+    }
+  }
+}
+
+test "a turned grid just covers its zone, and each cell is advised its share of it on the ground" (
+  heading: Heading,
+  triangle: Triangle,
+  size: SmallSize,
+) {
+  line = heading.line() else return
+  zone = triangle.outline() else return
+  seen = tramline.view(zone, line)
+  grid = Grid.covering([seen], size, line) else panic("it's small")
+  allowance = if line.is_slanting() { 0.0501 } else { 0.0 }
+  whole = shared_area(shapes.square(-12, -12, 24), zone)
+  (columns, rows) = (Int(grid.columns), Int(grid.rows))
+  expect shared_area(ground(grid, (0, columns), (0, rows), allowance), zone) > whole - 1e-9
+  for (across, up) in [
+    ((1, columns), (0, rows)),
+    ((0, columns - 1), (0, rows)),
+    ((0, columns), (1, rows)),
+    ((0, columns), (0, rows - 1)),
+  ] {
+    expect shared_area(ground(grid, across, up), zone) < whole - 1e-9
+  }
+
+  // Each of the three edges may be out by 0.071 cm, along at most the cell's diagonal.
+  error = if line.is_slanting() { 3.0 * 0.071 * 1.42 / F64(size) } else { 0.0 }
+  for row, rates in advice.advised_rates([Zone { outline: seen, rate: 1000 }], grid.frame()) {
+    for column, rate in rates {
+      share =
+        shared_area(ground(grid, (column, column + 1), (row, row + 1)), zone) / F64(size * size)
+      expect (1000.0 * share - F64(rate)).abs() < 1000.0 * error + 0.500001
+    }
+  }
 }
