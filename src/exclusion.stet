@@ -2,11 +2,12 @@
 //
 // A strip overlaps a cell if its outline passes through the cell's inside. If it doesn't, the cell
 // is wholly in the strip or wholly out of it, and its centre says which.
-part proofs/exclusion
+part on_ground, proofs/exclusion, proofs/on_ground
 
 import ./frame { Frame }
 import ./geometry { Edge, Outline, Point }
-import ./grid
+import ./grid { Grid }
+import ./tramline { Tramline, ahead, doubt, fine, is_less, is_more, left, length_of, square_of }
 
 type Position = Int where 0 <= it < grid.max_cells_across
 

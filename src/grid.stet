@@ -86,6 +86,9 @@ pub fn Grid.covering(outlines: [Outline], cell_size: CellSize, line: Tramline? =
 
 // Of cells that start at each multiple of `side`, returns the first that's needed, and how many.
 fn span(low: Int, high: Int, side: Int) -> (Int, CellCount)? {
+  require side > 0
+  claim if result is some((first, count)) { first * side <= low and high <= (first + count) * side }
+
   first = low.floor_div(side)
 
   // Rounding can flatten a sliver of a zone onto the line between two cells, and it still needs

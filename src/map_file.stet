@@ -68,9 +68,11 @@ spec fn place_bytes(place: Place) -> [u8] {
 spec fn block_bytes(block: Block) -> List<u8> {
   site_bytes(block.line.a)
     + site_bytes(block.line.b)
-    + be64(u64.wrap(block.first_column))
-    + be64(u64.wrap(block.first_row))
+    + index_bytes(block.first_column)
+    + index_bytes(block.first_row)
 }
+
+spec fn index_bytes(index: CellIndex) -> List<u8> { big_endian_bytes(Int(u64.wrap(index)), 8) }
 
 spec fn site_bytes(site: Site) -> List<u8> {
   be32(u32.wrap(site.east)) + be32(u32.wrap(site.north))
@@ -109,7 +111,6 @@ spec fn words_bytes(words: [u16]) -> List<u8> { words.flat_map(be16) }
 
 spec fn be16(n: u16) -> List<u8> { big_endian_bytes(Int(n), 2) }
 spec fn be32(n: u32) -> List<u8> { big_endian_bytes(Int(n), 4) }
-spec fn be64(n: u64) -> List<u8> { big_endian_bytes(Int(n), 8) }
 
 // ## Writing
 

@@ -97,9 +97,18 @@ fn read_block(edit input: Cursor) -> Block {
   a = read_site(edit input)
   b = read_site(edit input)
   if a == b { fail Damage.bad_grid }
-  first_column = CellIndex.of(Int.wrap(input.be64())) else fail Damage.bad_grid
-  first_row = CellIndex.of(Int.wrap(input.be64())) else fail Damage.bad_grid
+  first_column = read_index(edit input)
+  first_row = read_index(edit input)
   Block { line: Tramline { a, b }, first_column, first_row }
+}
+
+fn read_index(edit input: Cursor) -> CellIndex {
+  claim if succeeds { old input.rest == index_bytes(result) + input.rest }
+  claim every index: CellIndex {
+    if (old input.rest).starts_with(index_bytes(index)) { succeeds and result == index }
+  }
+
+  CellIndex.of(Int.wrap(input.be64())) else fail Damage.bad_grid
 }
 
 fn read_site(edit input: Cursor) -> Site {

@@ -2,7 +2,9 @@
 //
 // The distance from A to B is a square root, so it's never worked out. Only its square is used, and
 // each answer is rounded once.
-import ./geometry { Coordinate, Edge, Outline, Point }
+part proofs/tramline
+
+import ./geometry { Coordinate, Edge, Offset, Outline, Point }
 
 pub const mm_per_cm = 10
 
@@ -70,6 +72,14 @@ pub fn view(drawn: Outline, tramline: Tramline?) -> Outline {
   claim is_view(result.edges, drawn.edges, tramline)
 
   line = tramline else return drawn
+  prove every edge in drawn.edges {
+    every seen: Point {
+      not (is_turned(seen, edge.from, line) and is_turned(seen, edge.to, line))
+    }
+  } by {
+    corners_stay_apart(edge, line)
+  }
+
   Outline.rounded(drawn.edges.map(edge => Edge {
     from: line.turn(edge.from),
     to: line.turn(edge.to),
@@ -79,6 +89,8 @@ pub fn view(drawn: Outline, tramline: Tramline?) -> Outline {
 // Takes a point of the plan, and returns how far it is ahead of A, as x, and to the left of the
 // line, as y. Both are to the nearest millimetre.
 pub fn Tramline.turn(self, point: Point) -> Point {
+  claim is_turned(result, point, self)
+
   (east, north) = (i128(point.x - @a.east) * mm_per_cm, i128(point.y - @a.north) * mm_per_cm)
   Point {
     x: over_root(east * @east() + north * @north(), @length_squared()),
@@ -89,6 +101,11 @@ pub fn Tramline.turn(self, point: Point) -> Point {
 // Takes millimetres ahead of A and to the left of the line, and returns that place's east and north
 // to the nearest centimetre. They may be beyond where a plan can reach.
 pub fn Tramline.turn_back(self, x: Int, y: Int) -> (Int, Int) {
+  spec dx = @b.east - @a.east
+  spec dy = @b.north - @a.north
+  claim is_nearest(result.0 - @a.east, x * dx - y * dy, 100 * square_of(self))
+  claim is_nearest(result.1 - @a.north, x * dy + y * dx, 100 * square_of(self))
+
   square = @length_squared() * mm_per_cm * mm_per_cm
   (
     @a.east + over_root(i128(x) * @east() - i128(y) * @north(), square),
@@ -99,18 +116,23 @@ pub fn Tramline.turn_back(self, x: Int, y: Int) -> (Int, Int) {
 // Returns the whole number that's nearest to n / √square. A half is rounded away from zero.
 fn over_root(n: i128, square: i128) -> Int {
   require square > 0
+  claim is_nearest(result, n, square)
 
   twice_squared = (2 * n).mul_div(2 * n, square, :floor) else panic("a distance's square fits")
   size = (square_root(twice_squared) + 1) / 2
+  proof size_is_nearest(size, n, square, twice_squared)
   if n < 0 { -size } else { size }
 }
 
 // It's rounded down. `Int.isqrt` doesn't take a number this large.
 fn square_root(n: i128) -> Int {
   require 0 <= n < i128(1) << 124
+  claim 0 <= result and result * result <= n < (result + 1) * (result + 1)
 
   var low = 0, high = 1 << 62
   while high - low > 1 {
+    invariant 0 <= low < high <= 1 << 62 and low * low <= n < high * high
+
     middle = (low + high) / 2
     if i128(middle) * middle <= n { low = middle } else { high = middle }
   }
