@@ -1,11 +1,12 @@
 // Reads and checks the farmer's plan, which is JSON. README.md describes its fields.
 import json { Json }
 import ./advice { Rate, Zone }
+import ./exclusion { Spot }
 import ./geometry { Edge, Metres, Outline, Point }
 import ./grid { Grid }
 import ./hiding
 import ./planner { Job, Plan }
-import ./rate_map { BagSize, Product, ProductName }
+import ./rate_map { BagSize, Product, ProductName, RateMap }
 import ./rate_table { RateCount, RateStep }
 import ./tramline { Site, Tramline }
 
@@ -97,6 +98,32 @@ spec fn is_drawn(outline: Outline, corners: [(Position, Position)]) -> Bool {
 
 spec fn drawn_edges(corners: [(Position, Position)]) -> [Edge] {
   geometry.edges_of(corners.map(((x, y)) => Point { x: x.units, y: y.units }))
+}
+
+// The harm, from one end to the other: fertilizer on a cell of the map that shares some ground with
+// a strip as the JSON draws it, or has a point of its outline inside.
+pub proof fn strips_get_nothing(
+  entry: PlanEntry,
+  plan: Plan,
+  map: RateMap,
+  index: Size,
+  strip: Outline,
+  spot: Spot,
+  column: Size,
+  row: Size,
+) {
+  require is_faithful(plan, entry), planner.is_safe(map, plan)
+  require index < entry.excluded.size, is_drawn(strip, entry.excluded[index].outline)
+  require column < map.grid.columns, row < map.grid.rows
+  require exclusion.is_crossed(strip, map.grid, column, row, 0)
+    or (exclusion.is_in_strip(spot, strip) and exclusion.lies_in(spot, map.grid, column, row, 0))
+  claim every layer in map.layers { layer.rates[layer.rows[row][column]] == 0 }
+
+  if exclusion.is_crossed(strip, map.grid, column, row, 0) {
+    exclusion.no_drawn_sliver_is_missed(plan.strips[index], strip, map.grid, column, row)
+  } else {
+    exclusion.no_drawn_ground_is_missed(plan.strips[index], strip, spot, map.grid, column, row)
+  }
 }
 
 pub fn read(source: [u8]) -> Reading fails BadPlan {
