@@ -115,9 +115,11 @@ spec fn be32(n: u32) -> List<u8> { big_endian_bytes(Int(n), 4) }
 // ## Writing
 
 pub fn encode(map: RateMap) -> List<u8> {
+  claim never panics
   claim holds(result, map)
 
   packed = packing.pack(map)
+  prove is_writable(packed)
   var out = List<u8>()
   put_grid(edit out, packed.grid)
   out.push(u8(packed.layers.size))
@@ -162,6 +164,7 @@ fn put_site(edit out: List<u8>, site: Site) {
 }
 
 fn put_layer(edit out: List<u8>, layer: PackedLayer) {
+  proved require is_small(layer.rows)
   claim out == old out + layer_bytes(layer)
 
   out.push(u8(layer.product.name.size))
@@ -173,13 +176,19 @@ fn put_layer(edit out: List<u8>, layer: PackedLayer) {
   put_rows(edit out, layer.rows)
 }
 
+// So few runs that each offset fits in 32 bits.
+spec fn is_small(rows: [List<u16>]) -> Bool {
+  rows.size <= grid.max_cells_across and packing.has_short_rows(rows)
+}
+
 fn put_rows(edit out: List<u8>, rows: [List<u16>]) {
+  proved require is_small(rows)
   claim out == old out + rows_bytes(rows)
 
   var offset = 0
   out.put_be32(0)
   for done, row in rows {
-    invariant offset == size_of(rows[..done])
+    invariant offset == size_of(rows[..done]) and offset <= 2 * grid.max_cells_across * done
     invariant out == old out + offsets_of(rows)[..done + 1].flat_map(be32)
 
     offset += 2 * row.size
