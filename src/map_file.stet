@@ -119,7 +119,6 @@ pub fn encode(map: RateMap) -> List<u8> {
   claim holds(result, map)
 
   packed = packing.pack(map)
-  prove is_writable(packed)
   var out = List<u8>()
   put_grid(edit out, packed.grid)
   out.push(u8(packed.layers.size))

@@ -131,6 +131,7 @@ fn square_root(n: i128) -> Int {
 
   var low = 0, high = 1 << 62
   while high - low > 1 {
+    // The root is always at least `low`, and less than `high`.
     invariant 0 <= low < high <= 1 << 62 and low * low <= n < high * high
 
     middle = (low + high) / 2

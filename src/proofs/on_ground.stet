@@ -195,18 +195,10 @@ proof fn drawn_sliver_is_found(
     spec finely = finer(at, length_of(line))
     turned_cell_is_framed(spot_on(drawn, at), grid, line, column, row)
     edge_is_near_image(seen, drawn, at, line)
-    near_spot_is_in_cell(image(spot_on(drawn, at), line), spot_on(seen, finely), cell, doubt(line))
     point_inside_is_found(seen, finely.step, finely.steps, cell)
   } else {
-    upright_cell_is_framed(spot_on(drawn, at), grid, column, row)
     point_inside_is_found(seen, at.step, at.steps, cell)
   }
-}
-
-proof fn near_spot_is_in_cell(a: Spot, b: Spot, cell: Cell, margin: Int) {
-  require is_near(a, b, margin)
-  claim if is_within(a, cell, 6 * margin) { is_in_cell(b, cell) }
-  claim if is_in_cell(b, cell) { is_within(a, cell, -6 * margin) }
 }
 
 proof fn drawn_edge_is_near(seen: Edge, drawn: Edge, grid: Grid, column: Position, row: Position) {
@@ -248,15 +240,7 @@ proof fn drawn_spot_is_near(
   if grid.tramline() is some(line) {
     finer_is_inside(seen, at, length_of(line), cell)
     edge_is_near_image(seen, drawn, at, line)
-    near_spot_is_in_cell(
-      image(spot_on(drawn, at), line),
-      spot_on(seen, finer(at, length_of(line))),
-      cell,
-      doubt(line),
-    )
     turned_cell_is_framed(spot_on(drawn, at), grid, line, column, row)
-  } else {
-    upright_cell_is_framed(spot_on(drawn, at), grid, column, row)
   }
 }
 
@@ -311,10 +295,10 @@ proof fn drawn_winding_is_like_centre(
 
   if grid.tramline() is some(line) {
     turned_cell_is_framed(spot, grid, line, column, row)
-    prove is_in_cell(image(spot, line), cell)
     turning_keeps_winding(seen.edges, drawn.edges, spot, line, cell)
     winding_is_like_centre(seen.edges, image(spot, line), cell)
   } else {
+    // Nothing was turned, so the spot is its own image.
     upright_cell_is_framed(spot, grid, column, row)
     winding_is_like_centre(seen.edges, spot, cell)
   }
@@ -418,17 +402,13 @@ proof fn swung_rays_differ_at_ends(a: Arrow, b: Arrow, way: Arrow) {
 
   swinging_keeps_side(a, b, way)
   if way.y == 0 {
+    // The ray stays as it is, or is turned right around.
     level_swing_keeps_signs(a, way)
     level_swing_keeps_signs(b, way)
-    prove if a.y == 0 { cross(a, b).sign() == a.x.sign() * b.y.sign() }
-    prove if b.y == 0 { cross(a, b).sign() == -b.x.sign() * a.y.sign() }
   } else if cross(a, b) == 0 {
     ends_in_line_agree(a, b, way)
   } else {
     prove way.y * cross(a, b) == a.y * cross(way, b) - b.y * cross(way, a)
-    signs_multiply(way.y, cross(a, b))
-    signs_multiply(a.y, cross(way, b))
-    signs_multiply(b.y, cross(way, a))
   }
 }
 
@@ -445,9 +425,7 @@ proof fn swinging_keeps_side(a: Arrow, b: Arrow, way: Arrow) {
   claim (turned > 0) == (cross(a, b) > 0) and (turned < 0) == (cross(a, b) < 0)
 
   spec square = way.x * way.x + way.y * way.y
-  prove square > 0
   prove turned == 100 * fine * fine * (square * cross(a, b))
-  signs_multiply(square, cross(a, b))
 }
 
 proof fn level_swing_keeps_signs(a: Arrow, way: Arrow) {
@@ -469,9 +447,6 @@ proof fn ends_in_line_agree(a: Arrow, b: Arrow, way: Arrow) {
   signs_multiply(a.y, d.x)
   signs_multiply(b.y, c.x)
   signs_multiply(a.y, d.y)
-  signs_multiply(b.y, c.y)
-  signs_multiply(c.x, d.y)
-  signs_multiply(d.x, c.y)
 }
 
 // ## Rounding the ends
@@ -507,16 +482,13 @@ proof fn rounded_rays_differ_at_ends(
   claim passing(a, b) - crossing(seen, spot)
     == nudged(seen.to, to, spot, cell) - nudged(seen.from, from, spot, cell)
 
-  prove is_in_cell(spot, cell) and cell.west < cell.east
   crosses_if_east(seen, spot, cell)
   rounded_end_shows_side(seen, seen.from, from, spot, cell, margin)
   rounded_end_shows_side(seen, seen.to, to, spot, cell, margin)
   if a.y <= 0 <= b.y and a.y < b.y {
     ray_meets_if_east(seen, from, to, -a.y, b.y, spot, cell, margin)
-    prove a.x * b.y + b.x * -a.y == cross(a, b)
   } else if b.y <= 0 <= a.y and b.y < a.y {
     ray_meets_if_east(seen, from, to, a.y, -b.y, spot, cell, margin)
-    prove a.x * -b.y + b.x * a.y == -cross(a, b)
   } else if a.y == 0 and b.y == 0 {
     ray_meets_if_east(seen, from, to, 0, 1, spot, cell, margin)
     ray_meets_if_east(seen, from, to, 1, 0, spot, cell, margin)
@@ -539,8 +511,6 @@ proof fn rounded_end_shows_side(
   }
 
   end_shows_side(seen, end, cell)
-  prove if end.y <= cell.south { end.y * spot.scale <= cell.south * spot.scale }
-  prove if end.y >= cell.north { end.y * spot.scale >= cell.north * spot.scale }
 }
 
 // Where the exact edge is level with the spot, `done` steps from one end and `rest` from the other,
@@ -564,16 +534,13 @@ proof fn ray_meets_if_east(
 
   claim if is_east_of(seen, cell) { x > 0 } else { x < 0 }
 
-  spec point = spot_on(seen, Fraction { step: done, steps: done + rest })
   spec (s, error) = (spot.scale, 3 * margin * spot.scale)
-  prove is_in_cell(spot, cell) and cell.west < cell.east and cell.south < cell.north
   blend_is_near(
     seen.from.x, seen.to.x, from.x, to.x, spot.x, done, rest, s, error, cell.west, cell.east,
   )
   blend_is_near(
     seen.from.y, seen.to.y, from.y, to.y, spot.y, done, rest, s, error, cell.south, cell.north,
   )
-  prove cell.south * point.scale < point.y < cell.north * point.scale
   point_shows_side(seen, Fraction { step: done, steps: done + rest }, cell)
 }
 
@@ -604,11 +571,10 @@ proof fn blend_is_near(
   claim if seen >= high * steps { exact > 0 }
   claim if seen <= low * steps { exact < 0 }
 
+  // Each end's error counts by its share.
   error_scales(4 * (from - seen_from * scale), error, rest)
   error_scales(4 * (to - seen_to * scale), error, done)
   prove (4 * low * scale + error) * steps < 4 * spot * steps < (4 * high * scale - error) * steps
-  signs_multiply(seen - high * steps, scale)
-  signs_multiply(seen - low * steps, scale)
 }
 
 proof fn point_shows_side(edge: Edge, at: Fraction, cell: Cell) {
@@ -627,22 +593,19 @@ proof fn point_shows_side(edge: Edge, at: Fraction, cell: Cell) {
 
   spec dx = edge.to.x - edge.from.x
   spec dy = edge.to.y - edge.from.y
-  prove edge.west() * at.steps <= point.x <= edge.east() * at.steps
-  prove edge.south() * at.steps <= point.y <= edge.north() * at.steps
   prove reaches_row(edge, cell)
   if edge.west() < cell.east and edge.east() > cell.west {
     spec west = cell.west * at.steps - point.x
     spec east = cell.east * at.steps - point.x
     spec south = cell.south * at.steps - point.y
     spec north = cell.north * at.steps - point.y
+
+    // The point is on the edge's line, so each corner's side can be measured from the point.
     prove side(edge, cell.west, cell.south) * at.steps == dx * south - dy * west
     prove side(edge, cell.east, cell.south) * at.steps == dx * south - dy * east
     prove side(edge, cell.west, cell.north) * at.steps == dx * north - dy * west
     prove side(edge, cell.east, cell.north) * at.steps == dx * north - dy * east
     prove if is_on_hand(1, edge, cell) { dy * west <= 0 and dy * east <= 0 }
     prove if is_on_hand(-1, edge, cell) { dy * west >= 0 and dy * east >= 0 }
-    prove dy != 0
-    signs_multiply(dy, west)
-    signs_multiply(dy, east)
   }
 }

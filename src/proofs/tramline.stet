@@ -60,12 +60,9 @@ pub proof fn compare(n: Int, limit: Int, step: Int, line: Tramline) {
   square_scales(limit, long)
   squares_keep_order(n * fine, limit * short)
   squares_keep_order(n * fine, limit * long)
-  prove step * short >= step * fine
   if limit >= 0 {
-    prove signed_square(limit) >= 0
     prove signed_square(limit * short) <= middle <= signed_square(limit * long)
   } else {
-    prove signed_square(limit) <= 0
     prove signed_square(limit * long) <= middle <= signed_square(limit * short)
   }
 }
@@ -132,7 +129,6 @@ proof fn edge_is_long(edge: Edge, line: Tramline) {
   spec dy = edge.to.y - edge.from.y
   prove dx * dx + dy * dy >= 1
   prove x * x + y * y == (dx * dx + dy * dy) * (square_of(line) * fine * fine)
-  prove x * x + y * y >= length * length
   half_is_short(x, length)
   half_is_short(y, length)
 }
@@ -148,7 +144,4 @@ proof fn size_is_nearest(size: Int, n: Int, square: Int, quotient: Int) {
   require size == 0 or below * below <= quotient, quotient < above * above
 
   claim is_nearest(if n < 0 { -size } else { size }, n, square)
-
-  prove 4 * (n * n) <= above * above * square
-  prove size == 0 or below * below * square <= 4 * (n * n)
 }
