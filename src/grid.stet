@@ -46,6 +46,8 @@ pub fn Grid.frame(self) -> Frame {
 }
 
 pub fn Grid.tramline(self) -> Tramline? {
+  claim if @place is :turned(block) { result == block.line } else { result is none }
+
   if @place is :turned(block) { block.line } else { none }
 }
 
@@ -91,7 +93,6 @@ fn span(low: Int, high: Int, side: Int) -> (Int, CellCount)? {
 
   first = low.floor_div(side)
 
-  // Rounding can flatten a sliver of a zone onto the line between two cells, and it still needs
-  // one.
+  // A sliver of a zone still needs a cell if it's rounded onto the line between two.
   (first, try CellCount.of(max(high.ceil_div(side) - first, 1)))
 }

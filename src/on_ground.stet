@@ -102,7 +102,10 @@ pub proof fn no_clear_cell_is_lost(
   column: Position,
   row: Position,
 ) {
-  spec allowance = if grid.place is :turned(block) and block.line.is_slanting() { 2 } else { 0 }
+  spec is_slanting = grid.place is :turned(block)
+    and block.line.a.east != block.line.b.east
+    and block.line.a.north != block.line.b.north
+  spec allowance = if is_slanting { 2 } else { 0 }
 
   require tramline.is_view(seen.edges, drawn.edges, grid.tramline())
   require overlaps(seen, grid.frame(), column, row), lies_in(spot, grid, column, row, 0)
