@@ -35,6 +35,7 @@ A plan is JSON, like [examples/wheat.json](examples/wheat.json). Lengths are met
 |-|-|
 | `cell_size` | The side of a square cell, up to 655.35. |
 | `rate_count` | How many different rates the spreader accepts for a product, counting zero: 2 to 16. |
+| `tramline` | Optional. Two different `[east, north]` points, A and B, that the rows are to follow. |
 | `products` | Up to 255. Each has a `name` and a `max_rate`. With `rate_step`, only its multiples are used. With `bag_kg`, the order is in whole bags. Both are 1 if left out. |
 | `zones` | Each has an `outline`, `rates` by product name, and perhaps a `name`. Where zones overlap, the last one that gives a rate for the product wins. |
 | `excluded` | Each has an `outline`, and perhaps a `name`. Write `[]` if there are none. |
@@ -43,9 +44,36 @@ An outline is a list of `[east, north]` corners on flat ground, such as UTM, and
 
 A crossing that's exactly at a corner is still let through if all the inside ground goes one way. That can be a spike or a link that crosses an edge, or a loop within the outline's own ground. Such a loop is inside if it goes the same way as the outline, and is a hole if it goes the other way.
 
-The grid starts at the zones' south-west corner, and is at most 4,096 cells each way.
+With no tramline, the grid's rows run east from the zones' south-west corner. Any grid is at most 4,096 cells each way.
 
 A cell's advice is the mean of its zones' rates by area, to the nearest kg/ha, and a half is rounded up. (The areas are floats, so a mean that's short of a half by less than 0.0001 kg/ha may be rounded up too.) Each zone is first capped at `max_rate`, and ground outside the zones counts as zero. The table is the one that misplaces the least fertilizer, and each cell gets the rate in it that's nearest to its advice, or the lower of two. The order adds up the written cells exactly, and rounds up once.
+
+## A tramline
+With A and B from the tractor's guidance, each row of the map is one pass. This plan is [examples/tramline.json](examples/tramline.json) without its potash:
+
+    {"cell_size": 20, "rate_count": 3, "tramline": [[100, 200], [140, 230]],
+     "products": [{"name": "urea", "max_rate": 180, "rate_step": 10, "bag_kg": 25}],
+     "zones": [
+       {"rates": {"urea": 120}, "outline": [[93.04, 176.03], [172.96, 235.97], [133.99, 287.93], [54.07, 227.99]]},
+       {"rates": {"urea": 220}, "outline": [[126, 232], [157.96, 255.97], [133.99, 287.93], [102.03, 263.96]]}],
+     "excluded": [
+       {"name": "brook", "outline": [[88, 166], [184, 238], [178.03, 245.96], [82.03, 173.96]]},
+       {"name": "well", "outline": [[67.6, 223.2], [70.8, 225.6], [68.4, 228.8], [65.2, 226.4]]}]}
+
+`show` draws it from above, with A to B running left to right, so the top row is the furthest to the driver's left. The corner is in the plan's coordinates, to the nearest centimetre.
+
+    5 x 4 cells of 20 m, tramline from (100, 200) to (140, 230) running left to right, bottom left corner at (102, 164)
+
+    urea, at most 180 kg/ha
+    .1122
+    11122
+    11111
+    .....
+    …
+
+The line through A and B runs down the middle of a row, and A is on the side between two columns. Of that endless pattern, the grid is the smallest block that covers the zones, so A and B may be far outside it.
+
+A tramline that runs due north, south, east or west is as exact as none. At any other angle, each corner is taken to the nearest millimetre, along the rows and across them. To make up for that, a cell that touches a strip is excluded too, and so may one be that's within 3 mm of it. Which outlines are accepted, and which zones are hidden, don't depend on the tramline.
 
 ## Warnings
 `write` warns on standard error, and still saves the map and exits with 0:
@@ -60,23 +88,33 @@ Numbers are big-endian, and unsigned unless it says otherwise.
 
 | Bytes | Content |
 |-|-|
+| | *With no tramline:* |
 | 4 | `FRM1` |
 | 4, 4 | The grid's west and south sides, in signed centimetres |
+| | *Or with one:* |
+| 4 | `FRM2` |
+| 4, 4, 4, 4 | A's east and north, and then B's, in signed centimetres. The two points differ. |
+| 8, 8 | The first column and the first row, which are signed and within 6,000,000,000 of zero |
+| | *Then, in both:* |
 | 2, 2, 2 | The cell size in centimetres, and the numbers of columns and rows |
 | 1 | The number of products |
 | | *Then, for each product:* |
 | 1, n | The size of its name, and the name in UTF-8 |
 | 2, 2 | Its maximum rate, and its bag size in kg |
 | 1, 2 each | The number of rates, and the rates, which rise from 0 |
-| 4 × (rows + 1) | Each row's offset in bytes from this product's first run, and then the size of all its runs. The southern row is first. |
-| 2 each | The runs, from west to east in each row. The top 12 bits are the length less one, and the bottom 4 are a place in the table. |
+| 4 × (rows + 1) | Each row's offset in bytes from this product's first run, and then the size of all its runs. The bottom row is first, which is the southern one or the one furthest to the driver's right. |
+| 2 each | The runs, from left to right in each row, which is eastward or the way from A to B. The top 12 bits are the length less one, and the bottom 4 are a place in the table. |
 | | *And last:* |
 | 4 | The CRC-32 of all the bytes before it |
 
+In an `FRM2` file with cells of size s, count columns c and rows r from 0. Facing from A to B, a cell reaches from (first column + c) × s ahead of A to s further on. Its middle is (first row + r) × s to the left of the line through A and B. Negative distances are behind A, or to the right.
+
 ## What's proved, and what isn't
 **Proved of every file that's saved,** from the JSON that was read to the file's bytes:
-- Every strip, every zone's rates, each product's maximum, step and bag size, the cell size and `rate_count` reach the planner as the JSON gives them. The grid covers every zone that gives a rate.
-- A cell gets zero if any point inside it is on a strip's outline, or is ground that the outline winds around, however thin the sliver. No other cell is counted as excluded.
+- Every strip, every zone's rates, each product's maximum, step and bag size, the cell size and `rate_count` reach the planner as the JSON gives them. With a tramline, each corner is turned to the nearest millimetre. The grid covers every zone that gives a rate, as the planner gets it.
+- The file has just the plan's A and B, or none, and the very grid that the rates were worked out for.
+- A cell gets zero if any point inside it is on a strip's outline, or is ground that the outline winds around, however thin the sliver. That's proved at every angle, of the strip as the JSON draws it and of the cell where the file puts it on the ground, with the tramline along the middle of a row.
+- No other cell is counted as excluded, except that with a slanting tramline, one may be that's less than 3 mm from a strip.
 - No cell is above its product's maximum, every cell's rate is a multiple of the step, and no table has more than `rate_count` rates.
 - Every cell that isn't excluded gets the table's nearest rate to its advice, or the lower of two. No permitted table would misplace less over those cells. So a product's map can't be all zeros if one of them is advised a whole step, and the maximum allows one. Working out each cell's advice is only tested.
 - It isn't saved until the file system has said that it isn't the plan, and that any file in its place is empty or starts as a rate map does.
@@ -93,14 +131,15 @@ Numbers are big-endian, and unsigned unless it says otherwise.
 **Also checked on every run:** before `write` saves a file, it decodes the bytes, and stops unless they give exactly the planned map.
 
 **Only tested:**
-- Each cell's advice and its rounding, against plain polygon clipping. The advice uses floats.
+- Each cell's advice and its rounding, against plain polygon clipping, and for a turned grid against cells laid on the ground with sines and cosines. The advice uses floats.
 - Which plans are accepted or refused, and the other warnings. Outlines that go over their own edges are tested against a flood fill, and those that go both ways against sampling all of their ground.
 - Which zones are hidden, against plain polygon clipping, down to slivers of half a square centimetre that cross the largest grid.
-- That the grid is the smallest that starts at the zones' south-west corner.
+- That the grid is the smallest that starts at the zones' south-west corner, or the smallest block of a tramline's cells.
+- That a tramline changes neither which outlines are accepted nor which zones are hidden.
 - That of equally good tables, one with the fewest rates is chosen, against trying them all.
-- That the claims' layout is the one above, against a file that was worked by hand, and that any flipped bit or lost ending in that file is noticed.
-- The text map and its legend, the command line and the exit codes.
+- That the claims' layout is the one above, against a file of each kind that was worked by hand, and that any flipped bit or lost ending in those files is noticed.
+- The text map with its first line and its legend, the command line and the exit codes.
 - That a crash or a full disk leaves the old file or the new one. On a FAT or exFAT disk, as most memory sticks are, a power cut during the save can lose both.
 - That the plan isn't overwritten through a link, and that the map is never mixed with what's printed.
 
-A 400 ha field in 6 m cells, with three products and 200 zones of 200 corners, takes about a second. The largest grid, with 1,000 such zones and 50 strips, takes about 25 seconds. Two kinds of plan take a minute or two: 600 large zones that all overlap each other, and 300 strips that each run the length of the largest grid. Looking for hidden zones is up to half of a run's time, and less if the same zones rate every product. Memory is about 32 MB for each product on the largest grid.
+A 400 ha field in 6 m cells, with three products and 200 zones of 200 corners, takes about a second. The largest grid, with 1,000 such zones and 50 strips, takes about 25 seconds. Two kinds of plan take a minute or two: 600 large zones that all overlap each other, and 300 strips that each run the length of the largest grid. Looking for hidden zones is up to half of a run's time, and less if the same zones rate every product. In trials, a slanting tramline added up to a fifth to the long runs, and 0.2 seconds to a 400 ha field. Memory is about 32 MB for each product on the largest grid.
