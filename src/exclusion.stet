@@ -4,7 +4,7 @@
 // is wholly in the strip or wholly out of it, and its centre says which.
 part on_ground, proofs/exclusion, proofs/on_ground
 
-import ./frame { Frame }
+import ./frame { Frame, Margin, Strip }
 import ./geometry { Edge, Outline, Point }
 import ./grid { Grid }
 import ./tramline { Tramline, ahead, doubt, fine, is_less, is_more, left, length_of, square_of }
@@ -13,23 +13,23 @@ type Position = Int where 0 <= it < grid.max_cells_across
 
 data Cell { west: Int, south: Int, east: Int, north: Int }
 
-// The cell with the frame's margin around it, so that a rounded corner can't hide a sliver.
-fn cell_at(frame: Frame, column: Position, row: Position) -> Cell {
+// The cell with a strip's margin around it, so that a rounded corner can't hide a sliver.
+fn cell_at(frame: Frame, column: Position, row: Position, margin: Margin) -> Cell {
   // The claims below rely on this function to put each cell where the spreader will.
-  claim result.west - frame.west == column * frame.cell_size - frame.margin
-  claim result.east - frame.west == (column + 1) * frame.cell_size + frame.margin
-  claim result.south - frame.south == row * frame.cell_size - frame.margin
-  claim result.north - frame.south == (row + 1) * frame.cell_size + frame.margin
+  claim result.west - frame.west == column * frame.cell_size - margin
+  claim result.east - frame.west == (column + 1) * frame.cell_size + margin
+  claim result.south - frame.south == row * frame.cell_size - margin
+  claim result.north - frame.south == (row + 1) * frame.cell_size + margin
 
-  west = frame.west + column * frame.cell_size - frame.margin
-  south = frame.south + row * frame.cell_size - frame.margin
-  size = frame.cell_size + 2 * frame.margin
+  west = frame.west + column * frame.cell_size - margin
+  south = frame.south + row * frame.cell_size - margin
+  size = frame.cell_size + 2 * margin
   Cell { west, south, east: west + size, north: south + size }
 }
 
 // The rule, for one cell and every edge of one strip.
-pub spec fn overlaps(strip: Outline, frame: Frame, column: Position, row: Position) -> Bool {
-  covers(strip.edges, cell_at(frame, column, row))
+pub spec fn overlaps(strip: Strip, frame: Frame, column: Position, row: Position) -> Bool {
+  covers(strip.outline.edges, cell_at(frame, column, row, strip.margin))
 }
 
 spec fn covers(edges: [Edge], cell: Cell) -> Bool {
@@ -38,7 +38,7 @@ spec fn covers(edges: [Edge], cell: Cell) -> Bool {
 }
 
 // Returns, for each cell of the row, whether it overlaps any of the strips.
-pub fn blocked_cells(strips: [Outline], frame: Frame, row: Position) -> List<Bool> {
+pub fn blocked_cells(strips: [Strip], frame: Frame, row: Position) -> List<Bool> {
   claim result.size == frame.columns
   claim every column in 0..frame.columns {
     result[column] == any strip in strips { overlaps(strip, frame, column, row) }
@@ -50,7 +50,7 @@ pub fn blocked_cells(strips: [Outline], frame: Frame, row: Position) -> List<Boo
   blocked
 }
 
-fn block(edit blocked: List<Bool>, strip: Outline, frame: Frame, row: Position) {
+fn block(edit blocked: List<Bool>, strip: Strip, frame: Frame, row: Position) {
   require blocked.size == frame.columns
   claim blocked.size == frame.columns
   claim every column in 0..frame.columns {
@@ -58,18 +58,18 @@ fn block(edit blocked: List<Bool>, strip: Outline, frame: Frame, row: Position) 
   }
 
   // Only the edges that reach into the row can matter, and most strips have none.
-  first = cell_at(frame, 0, row)
-  edges = strip.edges.filter(edge => reaches_row(edge, first))
+  first = cell_at(frame, 0, row, strip.margin)
+  edges = strip.outline.edges.filter(edge => reaches_row(edge, first))
   prove every column in 0..frame.columns {
-    overlaps(strip, frame, column, row) == covers(edges, cell_at(frame, column, row))
+    overlaps(strip, frame, column, row) == covers(edges, cell_at(frame, column, row, strip.margin))
   } by {
-    far_edges_are_idle(strip.edges, first, cell_at(frame, column, row))
+    far_edges_are_idle(strip.outline.edges, first, cell_at(frame, column, row, strip.margin))
   }
 
   if edges.is_empty() { return }
 
   for column in 0..frame.columns {
-    cell = cell_at(frame, column, row)
+    cell = cell_at(frame, column, row, strip.margin)
     if blocked[column] { continue }
     blocked[column] = edges.any(edge => passes_through(edge, cell))
       or edges.sum(edge => turns_around_centre(edge, cell)) != 0
@@ -118,7 +118,7 @@ spec fn is_inside(edge: Edge, step: Int, steps: Int, cell: Cell) -> Bool {
 // The harm that must never happen: some point of a strip's outline, however fine the fraction that
 // names it, is inside a cell that doesn't count as overlapping.
 pub proof fn no_sliver_is_missed(
-  strip: Outline,
+  strip: Strip,
   edge: Edge,
   step: Int,
   steps: Int,
@@ -126,11 +126,11 @@ pub proof fn no_sliver_is_missed(
   column: Position,
   row: Position,
 ) {
-  require strip.edges.has(edge), 0 <= step <= steps
-  require is_inside(edge, step, steps, cell_at(frame, column, row))
+  require strip.outline.edges.has(edge), 0 <= step <= steps
+  require is_inside(edge, step, steps, cell_at(frame, column, row, strip.margin))
   claim overlaps(strip, frame, column, row)
 
-  point_inside_is_found(edge, step, steps, cell_at(frame, column, row))
+  point_inside_is_found(edge, step, steps, cell_at(frame, column, row, strip.margin))
 }
 
 proof fn point_inside_is_found(edge: Edge, step: Int, steps: Int, cell: Cell) {
@@ -175,39 +175,40 @@ spec fn crossing(edge: Edge, spot: Spot) -> Int {
 
 // The other harm: some spot is both in a strip and in a cell that doesn't count as overlapping.
 pub proof fn no_ground_is_missed(
-  strip: Outline,
+  strip: Strip,
   spot: Spot,
   frame: Frame,
   column: Position,
   row: Position,
 ) {
-  require is_in_strip(spot, strip), is_in_cell(spot, cell_at(frame, column, row))
+  require is_in_strip(spot, strip.outline),
+    is_in_cell(spot, cell_at(frame, column, row, strip.margin))
   claim overlaps(strip, frame, column, row)
 
-  spec cell = cell_at(frame, column, row)
-  if not strip.edges.any(edge => passes_through(edge, cell)) {
-    winding_is_like_centre(strip.edges, spot, cell)
+  spec cell = cell_at(frame, column, row, strip.margin)
+  if not strip.outline.edges.any(edge => passes_through(edge, cell)) {
+    winding_is_like_centre(strip.outline.edges, spot, cell)
   }
 }
 
 pub spec data Fraction { step: Int, steps: Int }
 
 // The opposite harm: a cell goes without, though no part of it is on the outline or in the strip.
-pub proof fn no_cell_is_lost(strip: Outline, frame: Frame, column: Position, row: Position) {
-  spec cell = cell_at(frame, column, row)
+pub proof fn no_cell_is_lost(strip: Strip, frame: Frame, column: Position, row: Position) {
+  spec cell = cell_at(frame, column, row, strip.margin)
 
   require overlaps(strip, frame, column, row)
 
-  claim is_in_strip(centre_of(cell), strip) or any edge in strip.edges {
+  claim is_in_strip(centre_of(cell), strip.outline) or any edge in strip.outline.edges {
     any at: Fraction {
       0 <= at.step <= at.steps and is_inside(edge, at.step, at.steps, cell)
     }
   }
 
-  if strip.edges.first_where(edge => passes_through(edge, cell)) is some(edge) {
+  if strip.outline.edges.first_where(edge => passes_through(edge, cell)) is some(edge) {
     middle_is_inside(edge, cell)
   } else {
-    winding_is_like_centre(strip.edges, centre_of(cell), cell)
+    winding_is_like_centre(strip.outline.edges, centre_of(cell), cell)
   }
 }
 

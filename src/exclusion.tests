@@ -3,10 +3,11 @@ import ./shapes { outline, rectangle }
 const four_by_four = Frame { west: 0, south: 0, cell_size: 100, columns: 4, rows: 4 }
 
 // Draws the rows from the north, with # for a blocked cell.
-fn picture(strips: [Outline], frame: Frame = four_by_four) -> Text {
+fn picture(outlines: [Outline], margin: Margin = 0) -> Text {
+  strips = outlines.map(shape => Strip { outline: shape, margin })
   List
-    .filled_by(frame.rows, row => {
-      blocked_cells(strips, frame, row)
+    .filled_by(four_by_four.rows, row => {
+      blocked_cells(strips, four_by_four, row)
         .map(is_blocked => if is_blocked { "#" } else { "." })
         .join("")
     })
@@ -25,9 +26,14 @@ test "a centimetre of overlap blocks a cell" {
 }
 
 test "with a margin, a strip blocks the cells that it touches, and none that's further off" {
-  rough = Frame { ..four_by_four, margin: 1 }
-  expect picture([rectangle(100, 100, 200, 200)], rough) == ".... ###. ###. ###."
-  expect picture([rectangle(101, 101, 199, 199)], rough) == ".... .... .#.. ...."
+  expect picture([rectangle(100, 100, 200, 200)], margin: 1) == ".... ###. ###. ###."
+  expect picture([rectangle(101, 101, 199, 199)], margin: 1) == ".... .... .#.. ...."
+}
+
+test "one strip's margin isn't given to another" {
+  rough = Strip { outline: rectangle(0, 0, 100, 100), margin: 1 }
+  exact = Strip { outline: rectangle(300, 0, 400, 100) }
+  expect blocked_cells([rough, exact], four_by_four, 0) == [true, true, false, true]
 }
 
 test "a sliver that holds no corner or centre of a cell still blocks it" {
@@ -135,7 +141,7 @@ test "a strip that goes over its own edges protects what it winds around, or is 
 
   expect not is_undone and picture([strip]).contains("#")
   for row in 0..4 {
-    expect blocked_cells([strip], four_by_four, row)
+    expect blocked_cells([Strip { outline: strip }], four_by_four, row)
       == List.filled_by(4, column => is_wound_around(sides, column, row))
   }
 }
@@ -151,7 +157,7 @@ test "a cell is blocked exactly if clipping the strip to it leaves some area" (
   strip = outline(List.filled_by(3, i => (Int(xs[i]), Int(ys[i])))) catch _ { return }
   area = Frame { west: -1, south: 1, cell_size, columns: 6, rows: 5 }
   for row in 0..area.rows {
-    for column, is_blocked in blocked_cells([strip], area, row) {
+    for column, is_blocked in blocked_cells([Strip { outline: strip }], area, row) {
       cell = shapes.square(column * cell_size - 1, row * cell_size + 1, cell_size)
       expect is_blocked == (shapes.ring_area(shapes.clip_to_convex(cell, strip)) > 1e-9)
     }
@@ -162,7 +168,7 @@ test "a strip with bays agrees with clipping too" (reaches: [shapes.Reach; 8], s
   strip = shapes.star(reaches)
   area = Frame { west: 0, south: 0, cell_size: size, columns: 20 / size, rows: 20 / size }
   for row in 0..area.rows {
-    for column, is_blocked in blocked_cells([strip], area, row) {
+    for column, is_blocked in blocked_cells([Strip { outline: strip }], area, row) {
       expect is_blocked == (shapes.area_in_square(strip, column * size, row * size, size) > 1e-9)
     }
   }

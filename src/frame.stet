@@ -8,14 +8,10 @@ pub type Bound = Int where -(1 << 52) <= it <= 1 << 52
 pub type Side = Int where 1 <= it <= 655_350
 pub type Margin = Int where 0 <= it <= 1
 
-pub data Frame {
-  west: Bound,
-  south: Bound,
-  cell_size: Side,
-  columns: CellCount,
-  rows: CellCount,
-  margin: Margin = 0,  // Rounding may have moved a corner, but by less than this on each axis.
-}
+pub data Frame { west: Bound, south: Bound, cell_size: Side, columns: CellCount, rows: CellCount }
+
+// Rounding may have moved the outline's corners, but by less than the margin on each axis.
+pub data Strip { outline: Outline, margin: Margin = 0 }
 
 pub spec fn Frame.covers(self, outline: Outline) -> Bool {
   every edge in outline.edges {
@@ -24,10 +20,11 @@ pub spec fn Frame.covers(self, outline: Outline) -> Bool {
   }
 }
 
-// Whether the outline is wholly to one side of the grid, as it is if its coordinates were mixed up.
-pub fn Frame.is_beside(self, outline: Outline) -> Bool {
-  outline.edges.all(edge => edge.east() <= @west - @margin)
-    or outline.edges.all(edge => edge.north() <= @south - @margin)
-    or outline.edges.all(edge => edge.west() >= @west + @columns * @cell_size + @margin)
-    or outline.edges.all(edge => edge.south() >= @south + @rows * @cell_size + @margin)
+// Whether the strip is wholly to one side of the grid, as it is if its coordinates were mixed up.
+pub fn Frame.is_beside(self, strip: Strip) -> Bool {
+  Strip { outline, margin } = strip
+  outline.edges.all(edge => edge.east() <= @west - margin)
+    or outline.edges.all(edge => edge.north() <= @south - margin)
+    or outline.edges.all(edge => edge.west() >= @west + @columns * @cell_size + margin)
+    or outline.edges.all(edge => edge.south() >= @south + @rows * @cell_size + margin)
 }

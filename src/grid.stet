@@ -1,5 +1,5 @@
 // The spreader's grid of square cells. Columns count from the left, and rows from the bottom.
-import ./frame { Frame }
+import ./frame { Frame, Margin }
 import ./geometry { Outline, max_coordinate }
 import ./tramline { Site, Tramline, mm_per_cm }
 
@@ -39,10 +39,14 @@ pub fn Grid.frame(self) -> Frame {
         cell_size: side,
         columns: @columns,
         rows: @rows,
-        margin: if block.line.is_slanting() { 1 } else { 0 },
       }
     }
   }
+}
+
+// The margin that a strip needs in the frame.
+pub fn Grid.margin(self) -> Margin {
+  if @place is :turned(block) and block.line.is_slanting() { 1 } else { 0 }
 }
 
 pub fn Grid.tramline(self) -> Tramline? {

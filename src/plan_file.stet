@@ -2,6 +2,7 @@
 import json { Json }
 import ./advice { Rate, Zone }
 import ./exclusion { Spot }
+import ./frame { Strip }
 import ./geometry { Edge, Metres, Outline, Point }
 import ./grid { Grid }
 import ./hiding
@@ -58,7 +59,9 @@ spec fn is_faithful(plan: Plan, entry: PlanEntry) -> Bool {
     and is_given(line, entry.tramline)
     and plan.rate_count == entry.rate_count
     and plan.strips.size == entry.excluded.size
-    and (every i, strip in entry.excluded { is_seen(plan.strips[i], strip.outline, line) })
+    and (every i, strip in entry.excluded {
+      is_strip_for(plan.strips[i], strip.outline, plan.grid)
+    })
     and plan.jobs.size == entry.products.size
     and (every i, product in entry.products {
       is_job_for(plan.jobs[i], product, entry.zones, line)
@@ -86,6 +89,10 @@ spec fn is_job_for(job: Job, product: ProductEntry, zones: [ZoneEntry], line: Tr
       zone.rates.get(product.name) == job.zones[i].rate
         and is_seen(job.zones[i].outline, zone.outline, line)
     }
+}
+
+spec fn is_strip_for(strip: Strip, corners: [(Position, Position)], area: Grid) -> Bool {
+  is_seen(strip.outline, corners, area.tramline()) and strip.margin == area.margin()
 }
 
 spec fn is_seen(outline: Outline, corners: [(Position, Position)], line: Tramline?) -> Bool {
@@ -120,9 +127,16 @@ pub proof fn strips_get_nothing(
   claim every layer in map.layers { layer.rates[layer.rows[row][column]] == 0 }
 
   if exclusion.is_crossed(strip, map.grid, column, row, 0) {
-    exclusion.no_drawn_sliver_is_missed(plan.strips[index], strip, map.grid, column, row)
+    exclusion.no_drawn_sliver_is_missed(plan.strips[index].outline, strip, map.grid, column, row)
   } else {
-    exclusion.no_drawn_ground_is_missed(plan.strips[index], strip, spot, map.grid, column, row)
+    exclusion.no_drawn_ground_is_missed(
+      plan.strips[index].outline,
+      strip,
+      spot,
+      map.grid,
+      column,
+      row,
+    )
   }
 }
 
@@ -190,24 +204,25 @@ fn read_zones(
   outlines
 }
 
-fn read_strips(strips: [StripEntry], area: Grid, edit warnings: List<Text>) -> List<Outline> {
+fn read_strips(strips: [StripEntry], area: Grid, edit warnings: List<Text>) -> List<Strip> {
   claim if succeeds {
     result.size == strips.size
-      and every i, strip in strips { is_seen(result[i], strip.outline, area.tramline()) }
+      and every i, strip in strips { is_strip_for(result[i], strip.outline, area) }
   }
 
-  var outlines = List<Outline>()
+  var found = List<Strip>()
   for index, strip in strips {
     place = label("excluded", index, strip.name)
     outline = tramline.view(read_outline(strip.outline, place), area.tramline())
-    if area.frame().is_beside(outline) {
+    seen = Strip { outline, margin: area.margin() }
+    if area.frame().is_beside(seen) {
       warnings.push("{place}: it's outside the grid, so it protects nothing")
     }
 
-    outlines.push(outline)
+    found.push(seen)
   }
 
-  outlines
+  found
 }
 
 fn warn_of_hidden_zones(entry: PlanEntry, outlines: [Outline], edit warnings: List<Text>) {

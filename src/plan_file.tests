@@ -24,7 +24,7 @@ test "a plan is read into centimetres, with each product's own zones" {
   plan = Plan {
     grid: Grid { place: upright(-100, 0), cell_size: 250, columns: 4, rows: 3 },
     rate_count: 4,
-    strips: [outline([(0, 100), (100, 100), (100, 200)])],
+    strips: [Strip { outline: outline([(0, 100), (100, 100), (100, 200)]) }],
     jobs: [urea, potash],
   }
 
@@ -139,7 +139,7 @@ test "the tramline has no say in which outlines are accepted, or which zones are
     .replace("[[-1, 0], [9, 0], [9, 5], [-1, 5]]", sliver)
     .replace("[[0, 0], [4.01, 0], [0, 6]]}", "[[0, 1], [4, 1], [0, 9]]}, {cover}")
   reading = read(source)
-  expect reading.plan.strips[0].edges.all(edge => edge.from.y == 0)
+  expect reading.plan.strips[0].outline.edges.all(edge => edge.from.y == 0)
   expect reading.warnings == [`zones[0] "hill": later zones hide its rate for urea`]
 }
 

@@ -1,7 +1,7 @@
 // Turns a plan into a rate map.
 import ./advice { Rate, Zone }
 import ./exclusion
-import ./geometry { Outline }
+import ./frame { Strip }
 import ./grid { Grid }
 import ./rate_map { Layer, Product, RateMap, max_products }
 import ./rate_table { Level, Limits, RateCount, RateStep }
@@ -10,7 +10,7 @@ import ./rate_table { Level, Limits, RateCount, RateStep }
 pub data Job { product: Product, rate_step: RateStep, zones: List<Zone> }
 
 // The strips and the zones are in the grid's frame, which has to cover every job's zones.
-pub data Plan { grid: Grid, rate_count: RateCount, strips: List<Outline>, jobs: List<Job> }
+pub data Plan { grid: Grid, rate_count: RateCount, strips: List<Strip>, jobs: List<Job> }
   where 1 <= jobs.size <= max_products
 
 // What the farmer relies on, for every product.

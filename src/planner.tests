@@ -1,5 +1,6 @@
 import ./shapes { Ring, rectangle }
 import ./tramline { Tramline }
+import ./geometry { Outline }
 
 // Plans one row of 100 cm cells, from zones and strips that are given by their west and east sides.
 fn spread(
@@ -18,7 +19,7 @@ fn spread(
   map = make_map(Plan {
     grid: Grid.covering(job.zones.map(zone => zone.outline), 100) else panic("the zones fit"),
     rate_count,
-    strips: strips.map(((west, east)) => rectangle(west, 0, east, 100)),
+    strips: strips.map(((west, east)) => Strip { outline: rectangle(west, 0, east, 100) }),
     jobs: [job],
   })
 
@@ -110,7 +111,8 @@ test "a turned cell gets nothing if it overlaps a strip on the ground, and its r
   }
 
   grid = Grid.covering([field], size, line) else panic("it's small")
-  map = make_map(Plan { grid, rate_count: 2, strips: [tramline.view(strip, line)], jobs: [job] })
+  seen = Strip { outline: tramline.view(strip, line), margin: grid.margin() }
+  map = make_map(Plan { grid, rate_count: 2, strips: [seen], jobs: [job] })
   allowance = if line.is_slanting() { 0.2 } else { 0.0 }
   for row, levels in map.layers[0].rows {
     for column, level in levels {

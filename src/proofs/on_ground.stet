@@ -1,4 +1,4 @@
-// Why a frame's margin makes up for rounding a strip's corners.
+// Why a strip's margin makes up for rounding a strip's corners.
 //
 // A spot's *image* is where it lies in a turned frame, by `length_of` and with no rounding. A
 // corner is at most 3/4 of the margin from its image, and so is each point of an edge. A spot in a
@@ -42,7 +42,8 @@ spec fn is_edge_view(seen: Edge, drawn: Edge, given: Tramline?) -> Bool {
 
 proof fn upright_cell_is_framed(spot: Spot, grid: Grid, column: Position, row: Position) {
   require grid.place is :upright(_)
-  claim lies_in(spot, grid, column, row, 0) == is_in_cell(spot, cell_at(grid.frame(), column, row))
+  claim lies_in(spot, grid, column, row, 0)
+    == is_in_cell(spot, cell_at(grid.frame(), column, row, grid.margin()))
 }
 
 proof fn turned_cell_is_framed(
@@ -52,7 +53,7 @@ proof fn turned_cell_is_framed(
   column: Position,
   row: Position,
 ) {
-  spec cell = cell_at(grid.frame(), column, row)
+  spec cell = cell_at(grid.frame(), column, row, grid.margin())
 
   require grid.tramline() == line, spot.scale > 0
 
@@ -80,7 +81,7 @@ proof fn turned_cell_has_sides(
   row: Position,
   extra: Int,
 ) {
-  spec cell = cell_at(grid.frame(), column, row)
+  spec cell = cell_at(grid.frame(), column, row, grid.margin())
   spec x = 10 * ahead(spot.x, spot.y, spot.scale, line)
   spec y = 10 * left(spot.x, spot.y, spot.scale, line)
   spec inset = doubt(line) - extra
@@ -169,7 +170,7 @@ proof fn drawn_slivers_are_found(
   require is_edge_view(seen, drawn, grid.tramline()), seen.from != seen.to
   claim every at: Fraction {
     if 0 <= at.step <= at.steps and lies_in(spot_on(drawn, at), grid, column, row, 0) {
-      passes_through(seen, cell_at(grid.frame(), column, row))
+      passes_through(seen, cell_at(grid.frame(), column, row, grid.margin()))
     }
   } by {
     drawn_sliver_is_found(seen, drawn, at, grid, column, row)
@@ -184,7 +185,7 @@ proof fn drawn_sliver_is_found(
   column: Position,
   row: Position,
 ) {
-  spec cell = cell_at(grid.frame(), column, row)
+  spec cell = cell_at(grid.frame(), column, row, grid.margin())
 
   require is_edge_view(seen, drawn, grid.tramline()), seen.from != seen.to
   require 0 <= at.step <= at.steps, lies_in(spot_on(drawn, at), grid, column, row, 0)
@@ -202,8 +203,8 @@ proof fn drawn_sliver_is_found(
 }
 
 proof fn drawn_edge_is_near(seen: Edge, drawn: Edge, grid: Grid, column: Position, row: Position) {
-  spec cell = cell_at(grid.frame(), column, row)
-  spec extra = 2 * grid.frame().margin
+  spec cell = cell_at(grid.frame(), column, row, grid.margin())
+  spec extra = 2 * grid.margin()
 
   require is_edge_view(seen, drawn, grid.tramline()), passes_through(seen, cell)
 
@@ -229,12 +230,12 @@ proof fn drawn_spot_is_near(
   column: Position,
   row: Position,
 ) {
-  spec cell = cell_at(grid.frame(), column, row)
+  spec cell = cell_at(grid.frame(), column, row, grid.margin())
 
   require is_edge_view(seen, drawn, grid.tramline())
   require 0 <= at.step <= at.steps, is_inside(seen, at.step, at.steps, cell)
 
-  claim lies_in(spot_on(drawn, at), grid, column, row, 2 * grid.frame().margin)
+  claim lies_in(spot_on(drawn, at), grid, column, row, 2 * grid.margin())
 
   prove at.steps > 0
   if grid.tramline() is some(line) {
@@ -284,7 +285,7 @@ proof fn drawn_winding_is_like_centre(
   column: Position,
   row: Position,
 ) {
-  spec cell = cell_at(grid.frame(), column, row)
+  spec cell = cell_at(grid.frame(), column, row, grid.margin())
 
   require tramline.is_view(seen.edges, drawn.edges, grid.tramline())
   require lies_in(spot, grid, column, row, 0)
