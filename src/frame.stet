@@ -6,7 +6,7 @@ import ./grid { CellCount }
 
 pub type Bound = Int where -(1 << 52) <= it <= 1 << 52
 pub type Side = Int where 1 <= it <= 655_350
-pub type Margin = Int where 0 <= it <= 1
+pub type Margin = Int where 0 <= it <= 11
 
 pub data Frame { west: Bound, south: Bound, cell_size: Side, columns: CellCount, rows: CellCount }
 

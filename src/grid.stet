@@ -44,9 +44,11 @@ pub fn Grid.frame(self) -> Frame {
   }
 }
 
-// The margin that a strip needs in the frame.
-pub fn Grid.margin(self) -> Margin {
-  if @place is :turned(block) and block.line.is_slanting() { 1 } else { 0 }
+// The margin that a strip needs in the frame. It's a centimetre more if the strip's corners were
+// taken to the nearest one, which moves them by at most 7.1 mm in any direction.
+pub fn Grid.margin(self, is_rounded: Bool) -> Margin {
+  :turned(block) = @place else return if is_rounded { 1 } else { 0 }
+  (if block.line.is_slanting() { 1 } else { 0 }) + (if is_rounded { mm_per_cm } else { 0 })
 }
 
 pub fn Grid.tramline(self) -> Tramline? {

@@ -60,12 +60,20 @@ pub proof fn no_drawn_sliver_is_missed(
 ) {
   require tramline.is_view(seen.edges, drawn.edges, grid.tramline())
   require is_crossed(drawn, grid, column, row, 0)
-  claim overlaps(Strip { outline: seen, margin: grid.margin() }, grid.frame(), column, row)
+  claim overlaps(
+    Strip { outline: seen, margin: grid.margin(is_rounded: false) },
+    grid.frame(),
+    column,
+    row,
+  )
 
   prove every i, edge in drawn.edges {
     every at: Fraction {
       if 0 <= at.step <= at.steps and lies_in(spot_on(edge, at), grid, column, row, 0) {
-        passes_through(seen.edges[i], cell_at(grid.frame(), column, row, grid.margin()))
+        passes_through(
+          seen.edges[i],
+          cell_at(grid.frame(), column, row, grid.margin(is_rounded: false)),
+        )
       }
     }
   } by {
@@ -84,10 +92,15 @@ pub proof fn no_drawn_ground_is_missed(
 ) {
   require tramline.is_view(seen.edges, drawn.edges, grid.tramline())
   require is_in_strip(spot, drawn), lies_in(spot, grid, column, row, 0)
-  claim overlaps(Strip { outline: seen, margin: grid.margin() }, grid.frame(), column, row)
+  claim overlaps(
+    Strip { outline: seen, margin: grid.margin(is_rounded: false) },
+    grid.frame(),
+    column,
+    row,
+  )
 
   if not seen.edges.any(
-    edge => passes_through(edge, cell_at(grid.frame(), column, row, grid.margin()))
+    edge => passes_through(edge, cell_at(grid.frame(), column, row, grid.margin(is_rounded: false)))
   ) {
     drawn_winding_is_like_centre(seen, drawn, spot, grid, column, row)
   }
@@ -110,13 +123,18 @@ pub proof fn no_clear_cell_is_lost(
   spec allowance = if is_slanting { 2 } else { 0 }
 
   require tramline.is_view(seen.edges, drawn.edges, grid.tramline())
-  require overlaps(Strip { outline: seen, margin: grid.margin() }, grid.frame(), column, row),
+  require overlaps(
+    Strip { outline: seen, margin: grid.margin(is_rounded: false) },
+    grid.frame(),
+    column,
+    row,
+  ),
     lies_in(spot, grid, column, row, 0)
 
   claim is_in_strip(spot, drawn) or is_crossed(drawn, grid, column, row, allowance)
 
   if seen.edges.find_where(
-    edge => passes_through(edge, cell_at(grid.frame(), column, row, grid.margin()))
+    edge => passes_through(edge, cell_at(grid.frame(), column, row, grid.margin(is_rounded: false)))
   ) is some(i) {
     drawn_edge_is_near(seen.edges[i], drawn.edges[i], grid, column, row)
   } else {

@@ -1,11 +1,12 @@
 // Reads and checks the farmer's plan, which is JSON. README.md describes its fields.
-import json { Json }
+import json { Json, RawJson }
 import ./advice { Rate, Zone }
 import ./exclusion { Spot }
 import ./frame { Strip }
 import ./geometry { Edge, Metres, Outline, Point }
 import ./grid { Grid }
 import ./hiding
+import ./numeral { Rounded }
 import ./planner { Job, Plan }
 import ./rate_map { BagSize, Product, ProductName, RateMap }
 import ./rate_table { RateCount, RateStep }
@@ -15,8 +16,17 @@ type Position = Metres
   where -20_000_000 <= it <= 20_000_000, "must be within 20,000,000 metres of zero"
 
 type CellSide = Metres where 0.01 <= it <= 655.35, "must be 0.01 to 655.35 metres"
-type Corners = List<(Position, Position)>
-type TramlineEntry = Corners where it.size == 2 and it[0] != it[1], "must be two different points"
+
+// An outline's coordinates are kept as they're written, since they may have any number of decimals.
+type Number = RawJson where numeral.number_in(it) is not none, "must be a number"
+
+type Measure = Number
+  where numeral.round(it) is not none, "must be within 20,000,000 metres of zero"
+
+type Corners = List<(Measure, Measure)>
+
+type TramlineEntry = List<(Position, Position)>
+  where it.size == 2 and it[0] != it[1], "must be two different points"
 
 // `excluded` has no default, so that a plan can't leave its strips out by accident.
 data PlanEntry {
@@ -46,11 +56,10 @@ pub data Reading { plan: Plan, warnings: List<Text> }
 pub data BadPlan { message: Text }
 
 // The plan has all that the JSON says: the tramline, every strip, every limit, and every zone's
-// rates, in order.
+// rates, in order. This names the reader, since `json.means` says nothing of a type with a RawJson.
 pub spec fn says(source: [u8], plan: Plan) -> Bool {
-  any entry: PlanEntry {
-    json.means_strictly(json.unmarked(source), entry) and is_faithful(plan, entry)
-  }
+  entry = json.decode_strict<PlanEntry>(source) catch _ { return false }
+  is_faithful(plan, entry)
 }
 
 spec fn is_faithful(plan: Plan, entry: PlanEntry) -> Bool {
@@ -91,20 +100,21 @@ spec fn is_job_for(job: Job, product: ProductEntry, zones: [ZoneEntry], line: Tr
     }
 }
 
-spec fn is_strip_for(strip: Strip, corners: [(Position, Position)], area: Grid) -> Bool {
-  is_seen(strip.outline, corners, area.tramline()) and strip.margin == area.margin()
+spec fn is_strip_for(strip: Strip, corners: [(Measure, Measure)], area: Grid) -> Bool {
+  is_seen(strip.outline, corners, area.tramline())
+    and strip.margin == area.margin(is_rounded(corners))
 }
 
-spec fn is_seen(outline: Outline, corners: [(Position, Position)], line: Tramline?) -> Bool {
+spec fn is_seen(outline: Outline, corners: [(Measure, Measure)], line: Tramline?) -> Bool {
   tramline.is_view(outline.edges, drawn_edges(corners), line)
 }
 
-spec fn is_drawn(outline: Outline, corners: [(Position, Position)]) -> Bool {
+spec fn is_drawn(outline: Outline, corners: [(Measure, Measure)]) -> Bool {
   outline.edges == drawn_edges(corners)
 }
 
-spec fn drawn_edges(corners: [(Position, Position)]) -> [Edge] {
-  geometry.edges_of(corners.map(((x, y)) => Point { x: x.units, y: y.units }))
+spec fn drawn_edges(corners: [(Measure, Measure)]) -> [Edge] {
+  geometry.edges_of(corners.map(corner => nearest_point(corner)))
 }
 
 // The harm, from one end to the other: fertilizer on a cell of the map that shares some ground with
@@ -214,7 +224,7 @@ fn read_strips(strips: [StripEntry], area: Grid, edit warnings: List<Text>) -> L
   for index, strip in strips {
     place = label("excluded", index, strip.name)
     outline = tramline.view(read_outline(strip.outline, place), area.tramline())
-    seen = Strip { outline, margin: area.margin() }
+    seen = Strip { outline, margin: area.margin(is_rounded(strip.outline)) }
     if area.frame().is_beside(seen) {
       warnings.push("{place}: it's outside the grid, so it protects nothing")
     }
@@ -270,10 +280,20 @@ fn job_for(
 fn read_outline(corners: Corners, place: Str) -> Outline {
   claim if succeeds { is_drawn(result, corners) }
 
-  Outline(corners.map(((x, y)) => Point { x: x.units, y: y.units })) catch problem {
+  Outline(corners.map(corner => nearest_point(corner))) catch problem {
     fail BadPlan { message: "{place}: {problem.message}" }
   }
 }
+
+fn nearest_point(corner: (Measure, Measure)) -> Point {
+  Point { x: rounded(corner.0).cm, y: rounded(corner.1).cm }
+}
+
+fn is_rounded(corners: [(Measure, Measure)]) -> Bool {
+  corners.any(((x, y)) => not rounded(x).is_exact or not rounded(y).is_exact)
+}
+
+fn rounded(measure: Measure) -> Rounded { numeral.round(measure) else panic("its type says so") }
 
 fn label(list: Str, index: Int, name: Text?) -> Text {
   if name is some(given) { "{list}[{index}] {json.quote(given)}" } else { "{list}[{index}]" }

@@ -90,12 +90,44 @@ test "a value that's out of range, or a misspelled field, is refused" {
   expect refusal(`"rate_count": 4`, `"rate_count": 17`) == `"rate_count": must be 2 to 16`
   expect refusal("160", "-1").ends_with("must be 0 to 65535")
   expect refusal("160", "160.5").ends_with("must be a whole number")
-  expect refusal("4.01", "4.011").ends_with("must have at most 2 digits after the point")
-  expect refusal("4.01", "20000000.01").ends_with("must be within 20,000,000 metres of zero")
+  expect refusal("2.5", "2.501") == `"cell_size": must have at most 2 digits after the point`
+  expect refusal("4.01", each("null", "true", `"x"`))
+    == `"zones[1].outline[1][0]": must be a number`
+  expect refusal("4.01", each("20000000.01", "-20000000.005", "1e400"))
+    .ends_with("must be within 20,000,000 metres of zero")
   expect refusal("[0, 6]", "[0, 6, 1]").ends_with("has the wrong number of items")
   expect refusal(`"urea": 0`, `"potash": 0`).ends_with("appears twice")
   expect refusal(`"name": "urea"`, `"name": ""`).ends_with("with no control characters")
   expect refusal("rate_step", "step").ends_with("Did you mean rate_step?")
+}
+
+test "whole centimetres give the same plan, however they're written" {
+  ditch = each("[1.000, 1e0]", "[100e-2, 0.01E+2]", `["1", "1.00"]`, "[1, 1.{"0".repeat(999)}]")
+  expect read(sample.replace("[1, 1]", ditch)) == read(sample)
+}
+
+test "a zone's corners count as the nearest centimetre, and as one if they fall together" {
+  corners = "[-0.004, 1.42e-14], [0, 0], [4.005, 0], [4.0149, 0.001], [0, 5.995], [1e-3, 0]"
+  expect read(sample.replace("[0, 0], [4.01, 0], [0, 6]", corners)) == read(sample)
+}
+
+test "an outline is accepted or refused by its nearest centimetres" {
+  expect refusal("[1, 2]", "[1, 1.004]") == `excluded[0] "ditch": the outline has no area`
+  expect refusal("[1, 2]", "[1, 1.005]") == "accepted"
+  expect refusal("[1, 2]", "[1, 20000000.004]") == "accepted"
+
+  // As they're written, the first of these crosses itself, and the second doesn't.
+  expect refusal("[1, 2]", "[1, 2], [1.004, 1.996]") == "accepted"
+  expect refusal("[[0, 1], [1, 1], [1, 2]]", "[[0, 0.005], [4, 0.025], [4, 1], [1, 0.014], [0, 1]]")
+    == `excluded[0] "ditch": the outline crosses itself, so check the order of its corners`
+}
+
+test "a rounded strip isn't outside the grid while it may reach a cell" {
+  source = each(copy sample, with_tramline("[[-1, 0], [0, 0]]"))
+  ditch = "[[0, 1], [1, 1], [1, 2]]"
+  expect read(source.replace(ditch, "[[-0.996, 1], [-2, 1], [-2, 2]]")).warnings == []
+  expect read(source.replace(ditch, "[[-1.006, 1], [-2, 1], [-2, 2]]")).warnings
+    == [`excluded[0] "ditch": it's outside the grid, so it protects nothing`]
 }
 
 fn with_tramline(points: Str) -> Text {

@@ -111,7 +111,7 @@ test "a turned cell gets nothing if it overlaps a strip on the ground, and its r
   }
 
   grid = Grid.covering([field], size, line) else panic("it's small")
-  seen = Strip { outline: tramline.view(strip, line), margin: grid.margin() }
+  seen = Strip { outline: tramline.view(strip, line), margin: grid.margin(is_rounded: false) }
   map = make_map(Plan { grid, rate_count: 2, strips: [seen], jobs: [job] })
   allowance = if line.is_slanting() { 0.2 } else { 0.0 }
   for row, levels in map.layers[0].rows {

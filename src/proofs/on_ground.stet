@@ -43,7 +43,7 @@ spec fn is_edge_view(seen: Edge, drawn: Edge, given: Tramline?) -> Bool {
 proof fn upright_cell_is_framed(spot: Spot, grid: Grid, column: Position, row: Position) {
   require grid.place is :upright(_)
   claim lies_in(spot, grid, column, row, 0)
-    == is_in_cell(spot, cell_at(grid.frame(), column, row, grid.margin()))
+    == is_in_cell(spot, cell_at(grid.frame(), column, row, grid.margin(is_rounded: false)))
 }
 
 proof fn turned_cell_is_framed(
@@ -53,7 +53,7 @@ proof fn turned_cell_is_framed(
   column: Position,
   row: Position,
 ) {
-  spec cell = cell_at(grid.frame(), column, row, grid.margin())
+  spec cell = cell_at(grid.frame(), column, row, grid.margin(is_rounded: false))
 
   require grid.tramline() == line, spot.scale > 0
 
@@ -81,7 +81,7 @@ proof fn turned_cell_has_sides(
   row: Position,
   extra: Int,
 ) {
-  spec cell = cell_at(grid.frame(), column, row, grid.margin())
+  spec cell = cell_at(grid.frame(), column, row, grid.margin(is_rounded: false))
   spec x = 10 * ahead(spot.x, spot.y, spot.scale, line)
   spec y = 10 * left(spot.x, spot.y, spot.scale, line)
   spec inset = doubt(line) - extra
@@ -170,7 +170,7 @@ proof fn drawn_slivers_are_found(
   require is_edge_view(seen, drawn, grid.tramline()), seen.from != seen.to
   claim every at: Fraction {
     if 0 <= at.step <= at.steps and lies_in(spot_on(drawn, at), grid, column, row, 0) {
-      passes_through(seen, cell_at(grid.frame(), column, row, grid.margin()))
+      passes_through(seen, cell_at(grid.frame(), column, row, grid.margin(is_rounded: false)))
     }
   } by {
     drawn_sliver_is_found(seen, drawn, at, grid, column, row)
@@ -185,7 +185,7 @@ proof fn drawn_sliver_is_found(
   column: Position,
   row: Position,
 ) {
-  spec cell = cell_at(grid.frame(), column, row, grid.margin())
+  spec cell = cell_at(grid.frame(), column, row, grid.margin(is_rounded: false))
 
   require is_edge_view(seen, drawn, grid.tramline()), seen.from != seen.to
   require 0 <= at.step <= at.steps, lies_in(spot_on(drawn, at), grid, column, row, 0)
@@ -203,8 +203,8 @@ proof fn drawn_sliver_is_found(
 }
 
 proof fn drawn_edge_is_near(seen: Edge, drawn: Edge, grid: Grid, column: Position, row: Position) {
-  spec cell = cell_at(grid.frame(), column, row, grid.margin())
-  spec extra = 2 * grid.margin()
+  spec cell = cell_at(grid.frame(), column, row, grid.margin(is_rounded: false))
+  spec extra = 2 * grid.margin(is_rounded: false)
 
   require is_edge_view(seen, drawn, grid.tramline()), passes_through(seen, cell)
 
@@ -230,12 +230,12 @@ proof fn drawn_spot_is_near(
   column: Position,
   row: Position,
 ) {
-  spec cell = cell_at(grid.frame(), column, row, grid.margin())
+  spec cell = cell_at(grid.frame(), column, row, grid.margin(is_rounded: false))
 
   require is_edge_view(seen, drawn, grid.tramline())
   require 0 <= at.step <= at.steps, is_inside(seen, at.step, at.steps, cell)
 
-  claim lies_in(spot_on(drawn, at), grid, column, row, 2 * grid.margin())
+  claim lies_in(spot_on(drawn, at), grid, column, row, 2 * grid.margin(is_rounded: false))
 
   prove at.steps > 0
   if grid.tramline() is some(line) {
@@ -285,7 +285,7 @@ proof fn drawn_winding_is_like_centre(
   column: Position,
   row: Position,
 ) {
-  spec cell = cell_at(grid.frame(), column, row, grid.margin())
+  spec cell = cell_at(grid.frame(), column, row, grid.margin(is_rounded: false))
 
   require tramline.is_view(seen.edges, drawn.edges, grid.tramline())
   require lies_in(spot, grid, column, row, 0)
