@@ -1,3 +1,5 @@
+import decimal
+import ./plan_file
 import ./shapes { Ring, rectangle }
 import ./tramline { Tramline }
 import ./geometry { Outline }
@@ -75,15 +77,22 @@ fn Heading.line(self) -> Tramline? {
   shapes.line((x, y), (x + east, y + north))
 }
 
-// The ground under these cells of a turned grid, and under `extra` centimetres all around them.
+// The ground under these cells of a grid, and under `extra` centimetres all around them.
 fn ground(grid: Grid, columns: (Int, Int), rows: (Int, Int), extra: F64 = 0.0) -> Ring {
-  :turned(block) = grid.place else panic("there's a tramline")
-  Tramline { a, b } = block.line
-  (angle, size) = (F64(b.north - a.north).atan2(F64(b.east - a.east)), F64(grid.cell_size))
-  back = F64(block.first_column + columns.0) * size - extra
-  front = F64(block.first_column + columns.1) * size + extra
-  right = (F64(block.first_row + rows.0) - 0.5) * size - extra
-  left = (F64(block.first_row + rows.1) - 0.5) * size + extra
+  (a, angle, column, row) = match grid.place {
+    :upright(corner) => (corner, 0.0, 0.0, 0.0)
+    :turned(block) => {
+      Tramline { a: from, b: to } = block.line
+      heading = F64(to.north - from.north).atan2(F64(to.east - from.east))
+      (from, heading, F64(block.first_column), F64(block.first_row) - 0.5)
+    }
+  }
+
+  size = F64(grid.cell_size)
+  back = (column + F64(columns.0)) * size - extra
+  front = (column + F64(columns.1)) * size + extra
+  right = (row + F64(rows.0)) * size - extra
+  left = (row + F64(rows.1)) * size + extra
   [(back, right), (front, right), (front, left), (back, left)].map(
     ((x, y)) => (
       F64(a.east) + x * angle.cos() - y * angle.sin(),
@@ -124,6 +133,75 @@ test "a turned cell gets nothing if it overlaps a strip on the ground, and its r
       if is_in_field and shared_area(around, strip) <= 1e-9 { expect level == 1 }
     }
   }
+}
+
+// How many tenths of a millimetre a coordinate is from its whole centimetre.
+type Nudge = Int where -50 <= it <= 50
+
+fn points_json(points: [(Int, Int)], places: decimal.Places) -> Text {
+  "["
+    + points.map(((x, y)) => "[{decimal.text(x, places)}, {decimal.text(y, places)}]").join(",")
+    + "]"
+}
+
+test "a fine strip protects every cell that it overlaps as it's written, and costs none far off" (
+  heading: Heading,
+  triangle: Triangle,
+  nudges: [(Nudge, Nudge); 6],
+  size: SmallSize,
+) {
+  // Each corner is written twice, a little apart, so most of those pairs fall together.
+  corners = List.filled_by(6, i => {
+    (100 * triangle.xs[i / 2] + nudges[i].0, 100 * triangle.ys[i / 2] + nudges[i].1)
+  })
+
+  var tramline_field = ""
+  if each(true, false) {
+    Tramline { a, b } = heading.line() else return
+    tramline_field = `"tramline": ` + "{points_json([(a.east, a.north), (b.east, b.north)], 2)},"
+  }
+
+  source = """
+    \{"cell_size": 0.0{size}, "rate_count": 2, {tramline_field}
+     "products": [\{"name": "N", "max_rate": 100, "rate_step": 100}],
+     "zones": [\{"rates": \{"N": 100}, "outline": [[-0.3,-0.3],[0.3,-0.3],[0.3,0.3],[-0.3,0.3]]}],
+     "excluded": [\{"outline": {points_json(corners, 4)}}]}
+    """
+
+  reading = plan_file.read(source) catch e {
+    expect e.message.starts_with("excluded[0]: the outline")
+    return
+  }
+
+  strip = corners.map(((x, y)) => (F64(x) / 100.0, F64(y) / 100.0))
+  map = make_map(reading.plan)
+  for row, levels in map.layers[0].rows {
+    for column, level in levels {
+      cell = ground(map.grid, (column, column + 1), (row, row + 1))
+      if shapes.area_within(strip, cell) > 1e-9 { expect level == 0 }
+
+      is_in_field = cell.all(((x, y)) => x.abs() < 29.0 and y.abs() < 29.0)
+      if is_in_field and level == 0 {
+        // This is 2 cm beyond each side, which is under 3 cm from a corner.
+        around = ground(map.grid, (column, column + 1), (row, row + 1), 2.0)
+        expect shapes.area_within(strip, around) > 0.0
+      }
+    }
+  }
+}
+
+test "rounding both of a corner's coordinates can't take it out of a diagonal cell" {
+  // The tip is 0.9 mm into the last cell, and its nearest centimetre is 6 mm short of it.
+  source = """
+    \{"cell_size": 10, "rate_count": 2, "tramline": [[0, 0], [1, 1]],
+     "products": [\{"name": "N", "max_rate": 100, "rate_step": 100}],
+     "zones": [\{"rates": \{"N": 100}, "outline": [[3.53,-3.52],[38.88,31.82],[31.82,38.88],[-3.52,3.53]]}],
+     "excluded": [\{"outline": [[28.2849, 28.2849], [25, 26], [26, 25]]}]}
+    """
+
+  expect make_map(plan_file.read(source).plan).layers[0].rows == [[1, 1, 1, 0, 0]]
+  expect make_map(plan_file.read(source.replace("28.2849", "28.28")).plan).layers[0].rows
+    == [[1, 1, 1, 0, 1]]
 }
 
 test "a turned grid just covers its zone, and each cell is advised its share of it on the ground" (

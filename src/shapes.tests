@@ -50,6 +50,17 @@ pub fn clip_to_convex(ring: Ring, shape: Outline) -> Ring {
   kept
 }
 
+// The area of the ring that's in a window, which is convex and goes anticlockwise.
+pub fn area_within(ring: Ring, window: Ring) -> F64 {
+  var kept = copy ring
+  for i, a in window {
+    b = window[(i + 1) % window.size]
+    kept = clip(kept, p => (b.0 - a.0) * (p.1 - a.1) - (b.1 - a.1) * (p.0 - a.0))
+  }
+
+  ring_area(kept)
+}
+
 // Keeps the part of the ring where `depth` isn't negative.
 fn clip(ring: Ring, depth: fn((F64, F64)) -> F64) -> Ring {
   var kept = List<(F64, F64)>()
