@@ -1,4 +1,6 @@
 // Takes a number of metres to the nearest centimetre, by its digits, however many there are.
+part proofs/numeral
+
 import decimal
 import json { RawJson }
 import ./geometry { Coordinate, max_coordinate }
@@ -12,29 +14,74 @@ pub fn number_in(value: RawJson) -> json.Number? {
   json.Number.of(value.text())
 }
 
+// A length of top / bottom centimetres.
+pub spec data Ratio { top: Int, bottom: Int }
+
+// The length that's written, with nothing rounded.
+pub spec fn length_of(value: RawJson) -> Ratio? {
+  number = try number_in(value)
+  written = try decimal.split(number.source)
+  size = length_of_digits(
+    written.whole.bytes + written.fraction.bytes,
+    written.exponent - written.fraction.size + 2,
+  )
+
+  Ratio { top: if written.is_negative { -size.top } else { size.top }, bottom: size.bottom }
+}
+
+// The digits times 10^power centimetres. `power` gives 1 for a negative exponent.
+spec fn length_of_digits(digits: [u8], power: Int) -> Ratio {
+  Ratio { top: value_of_digits(digits, 10) * 10.power(power), bottom: 10.power(-power) }
+}
+
+pub spec fn is_rounding(rounded: Rounded, length: Ratio) -> Bool {
+  error = length.top - rounded.cm * length.bottom
+  outward = if length.top < 0 { -error } else { error }
+  -length.bottom <= 2 * outward < length.bottom and rounded.is_exact == (error == 0)
+}
+
+spec fn is_in_reach(length: Ratio) -> Bool {
+  limit = (2 * max_coordinate + 1) * length.bottom
+  -limit < 2 * length.top < limit
+}
+
 // A half goes away from zero. Returns none if it isn't a number, or is too far for a coordinate.
 pub fn round(value: RawJson) -> Rounded? {
+  claim (result is not none) == (length_of(value) is some(length) and is_in_reach(length))
+  claim if result is some(rounded) {
+    length_of(value) is some(length) and is_rounding(rounded, length)
+  }
+
   number = try number_in(value)
   written = try decimal.split(number.source)
   size = try round_digits(written.digits(), written.scale() + 2)
   if written.is_negative { Rounded { ..size, cm: -size.cm } } else { size }
 }
 
-// The length is the digits times 10^power centimetres.
 fn round_digits(digits: [u8], power: Int) -> Rounded? {
   require digits.all(digit => digit.is_digit())
+  claim (result is not none) == is_in_reach(length_of_digits(digits, power))
+  claim if result is some(rounded) { is_rounding(rounded, length_of_digits(digits, power)) }
 
   point = (digits.size + power).clamp(0, digits.size)
+  proof point_cuts_length(digits, power, point)
   var cm = 0
-  for digit in digits[..point] {
+  for at, digit in digits[..point] {
+    invariant cm == value_of_digits(digits[..at], 10) and 0 <= cm <= max_coordinate
+
     cm = 10 * cm + (digit - '0')
+    proof valued_on(digits[..point], 10, at + 1)
     if cm > max_coordinate { return none }
   }
 
   // An exponent may be huge, and only zero would last through all of it.
   if cm > 0 {
-    for _ in 0..power {
+    for zeros in 0..power {
+      invariant cm == value_of_digits(digits[..point], 10) * 10.power(zeros)
+        and 0 < cm <= max_coordinate
+
       cm *= 10
+      proof zeros_add_length(value_of_digits(digits[..point], 10), zeros + 1, power)
       if cm > max_coordinate { return none }
     }
   }
