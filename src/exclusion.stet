@@ -2,7 +2,7 @@
 //
 // A strip overlaps a cell if its outline passes through the cell's inside. If it doesn't, the cell
 // is wholly in the strip or wholly out of it, and its centre says which.
-part on_ground, proofs/exclusion, proofs/on_ground
+part on_ground, proofs/exclusion, proofs/on_ground, proofs/tracing
 
 import ./frame { Frame, Margin, Strip }
 import ./geometry { Edge, Outline, Point }

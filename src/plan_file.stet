@@ -1,12 +1,14 @@
 // Reads and checks the farmer's plan, which is JSON. README.md describes its fields.
+part proofs/plan_file
+
 import json { Json, RawJson }
 import ./advice { Rate, Zone }
-import ./exclusion { Spot }
+import ./exclusion { Drawing, Spot }
 import ./frame { Strip }
 import ./geometry { Edge, Metres, Outline, Point }
 import ./grid { Grid }
 import ./hiding
-import ./numeral { Rounded }
+import ./numeral { Ratio, Rounded }
 import ./planner { Job, Plan }
 import ./rate_map { BagSize, Product, ProductName, RateMap }
 import ./rate_table { RateCount, RateStep }
@@ -102,7 +104,11 @@ spec fn is_job_for(job: Job, product: ProductEntry, zones: [ZoneEntry], line: Tr
 
 spec fn is_strip_for(strip: Strip, corners: [(Measure, Measure)], area: Grid) -> Bool {
   is_seen(strip.outline, corners, area.tramline())
-    and strip.margin == area.margin(is_rounded(corners))
+    and strip.margin == area.margin(any corner in corners { not is_whole(corner) })
+}
+
+spec fn is_whole(corner: (Measure, Measure)) -> Bool {
+  rounded(corner.0).is_exact and rounded(corner.1).is_exact
 }
 
 spec fn is_seen(outline: Outline, corners: [(Measure, Measure)], line: Tramline?) -> Bool {
@@ -117,36 +123,83 @@ spec fn drawn_edges(corners: [(Measure, Measure)]) -> [Edge] {
   geometry.edges_of(corners.map(corner => nearest_point(corner)))
 }
 
+// The spots are just where the JSON's digits put the corners, as fractions with this scale.
+spec fn are_written(spots: [Spot], corners: [(Measure, Measure)], scale: Int) -> Bool {
+  scale > 0 and spots.size == corners.size and every i, spot in spots {
+    spot.scale == scale
+      and is_length(spot.x, scale, corners[i].0)
+      and is_length(spot.y, scale, corners[i].1)
+  }
+}
+
+spec fn is_length(n: Int, scale: Int, measure: Measure) -> Bool {
+  numeral.length_of(measure) is some(length) and n * length.bottom == length.top * scale
+}
+
 // The harm, from one end to the other: fertilizer on a cell of the map that shares some ground with
-// a strip as the JSON draws it, or has a point of its outline inside.
+// a strip as the JSON writes it, or has a point of its outline inside.
 pub proof fn strips_get_nothing(
   entry: PlanEntry,
   plan: Plan,
   map: RateMap,
   index: Size,
-  strip: Outline,
+  strip: [Spot],
   spot: Spot,
   column: Size,
   row: Size,
 ) {
   require is_faithful(plan, entry), planner.is_safe(map, plan)
-  require index < entry.excluded.size, is_drawn(strip, entry.excluded[index].outline)
+  require index < entry.excluded.size, are_written(strip, entry.excluded[index].outline, spot.scale)
   require column < map.grid.columns, row < map.grid.rows
   require exclusion.is_crossed(strip, map.grid, column, row, 0)
-    or (exclusion.is_in_strip(spot, strip) and exclusion.lies_in(spot, map.grid, column, row, 0))
+    or (exclusion.is_wound_around(spot, strip)
+      and exclusion.lies_in(spot, map.grid, column, row, 0))
   claim every layer in map.layers { layer.rates[layer.rows[row][column]] == 0 }
 
+  spec corners = entry.excluded[index].outline
+  spec drawn = drawing(strip, corners, spot.scale)
+  strip_is_seen(plan.strips[index], strip, corners, spot.scale, map.grid)
   if exclusion.is_crossed(strip, map.grid, column, row, 0) {
-    exclusion.no_drawn_sliver_is_missed(plan.strips[index].outline, strip, map.grid, column, row)
+    exclusion.no_drawn_sliver_is_missed(plan.strips[index], drawn, map.grid, column, row)
   } else {
-    exclusion.no_drawn_ground_is_missed(
-      plan.strips[index].outline,
+    exclusion.no_drawn_ground_is_missed(plan.strips[index], drawn, spot, map.grid, column, row)
+  }
+}
+
+// The opposite harm: a strip excludes a cell that's far from where the JSON writes it. Only a strip
+// that has a coordinate between two centimetres gets the wider allowance.
+pub proof fn strips_cost_no_clear_cell(
+  entry: PlanEntry,
+  plan: Plan,
+  index: Size,
+  strip: [Spot],
+  spot: Spot,
+  column: Size,
+  row: Size,
+) {
+  require is_faithful(plan, entry)
+  require index < entry.excluded.size, are_written(strip, entry.excluded[index].outline, spot.scale)
+  require column < plan.grid.columns, row < plan.grid.rows
+  require exclusion.overlaps(plan.strips[index], plan.grid.frame(), column, row)
+  require exclusion.lies_in(spot, plan.grid, column, row, 0)
+  claim exclusion.is_wound_around(spot, strip)
+    or exclusion.is_crossed(
       strip,
-      spot,
-      map.grid,
+      plan.grid,
       column,
       row,
+      exclusion.allowance(plan.grid, is_fine(strip)),
     )
+
+  spec corners = entry.excluded[index].outline
+  spec drawn = drawing(strip, corners, spot.scale)
+  strip_is_seen(plan.strips[index], strip, corners, spot.scale, plan.grid)
+  exclusion.no_clear_cell_is_lost(plan.strips[index], drawn, spot, plan.grid, column, row)
+}
+
+spec fn is_fine(strip: [Spot]) -> Bool {
+  any spot in strip {
+    spot.scale > 0 and (spot.x % spot.scale != 0 or spot.y % spot.scale != 0)
   }
 }
 

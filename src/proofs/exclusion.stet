@@ -30,6 +30,15 @@ spec fn is_on_hand(hand: Int, edge: Edge, cell: Cell) -> Bool {
     and hand * side(edge, cell.west, cell.north) >= 0
 }
 
+spec fn is_outside(point: Point, cell: Cell) -> Bool {
+  not (cell.west < point.x < cell.east and cell.south < point.y < cell.north)
+}
+
+// An edge of no length never passes through a cell, so this also says where it is.
+spec fn stays_out(edge: Edge, cell: Cell) -> Bool {
+  not passes_through(edge, cell) and is_outside(edge.from, cell)
+}
+
 spec fn is_east_of(edge: Edge, cell: Cell) -> Bool {
   if edge.west() >= cell.east { return true }
   if edge.east() <= cell.west { return false }
@@ -75,7 +84,8 @@ proof fn centre_is_counted(edge: Edge, cell: Cell) {
 }
 
 proof fn end_shows_side(edge: Edge, end: Point, cell: Cell) {
-  require cell.west < cell.east, edge.from != edge.to, not passes_through(edge, cell)
+  require cell.west < cell.east, not passes_through(edge, cell)
+  require edge.from != edge.to or is_outside(edge.from, cell)
   require end == edge.from or end == edge.to
   claim if cell.south < end.y < cell.north { is_east_of(edge, cell) == (end.x >= cell.east) }
 }

@@ -1,6 +1,6 @@
 // Why a strip's margin makes up for rounding a strip's corners.
 //
-// A spot's *image* is where it lies in a turned frame, by `length_of` and with no rounding. A
+// A spot's *image* is where it lies in the frame, by `length_of` and with no rounding. A written
 // corner is at most 3/4 of the margin from its image, and so is each point of an edge. A spot in a
 // cell has its image at most 1/8 of the margin outside. So if no rounded edge enters the margin,
 // then no edge passed over the spot as it was rounded, and the outline winds around it as often as
@@ -12,6 +12,19 @@ spec fn image(spot: Spot, line: Tramline) -> Spot {
     x: 10 * fine * ahead(spot.x, spot.y, spot.scale, line),
     y: 10 * fine * left(spot.x, spot.y, spot.scale, line),
     scale: spot.scale * length_of(line),
+  }
+}
+
+// With no tramline, a spot is its own image.
+spec fn framed(spot: Spot, given: Tramline?) -> Spot {
+  if given is some(line) { image(spot, line) } else { spot }
+}
+
+spec fn spot_on(edge: Edge, at: Fraction) -> Spot {
+  Spot {
+    x: edge.from.x * at.steps + (edge.to.x - edge.from.x) * at.step,
+    y: edge.from.y * at.steps + (edge.to.y - edge.from.y) * at.step,
+    scale: at.steps,
   }
 }
 
@@ -33,44 +46,82 @@ spec fn is_within(spot: Spot, cell: Cell, eighths: Int) -> Bool {
     and 8 * cell.south * spot.scale + depth < 8 * spot.y < 8 * cell.north * spot.scale - depth
 }
 
-spec fn is_edge_view(seen: Edge, drawn: Edge, given: Tramline?) -> Bool {
-  line = given else return seen == drawn
-  tramline.is_turned(seen.from, drawn.from, line) and tramline.is_turned(seen.to, drawn.to, line)
+spec fn is_corner_trace(seen: Point, drawn: Spot, line: Tramline?, margin: Int) -> Bool {
+  exact = framed(drawn, line)
+  exact.scale > 0 and is_near(exact, spot_at(seen, exact.scale), margin)
+}
+
+spec fn is_trace(seen: Edge, drawn: Stroke, line: Tramline?, margin: Int) -> Bool {
+  drawn.from.scale > 0
+    and drawn.from.scale == drawn.to.scale
+    and is_corner_trace(seen.from, drawn.from, line, margin)
+    and is_corner_trace(seen.to, drawn.to, line, margin)
 }
 
 // ## Cells and edges
 
-proof fn upright_cell_is_framed(spot: Spot, grid: Grid, column: Position, row: Position) {
-  require grid.place is :upright(_)
-  claim lies_in(spot, grid, column, row, 0)
-    == is_in_cell(spot, cell_at(grid.frame(), column, row, grid.margin(is_rounded: false)))
+proof fn cell_is_framed(spot: Spot, is_rounded: Bool, grid: Grid, column: Position, row: Position) {
+  spec margin = grid.margin(is_rounded)
+  spec cell = cell_at(grid.frame(), column, row, margin)
+  spec exact = framed(spot, grid.tramline())
+
+  require spot.scale > 0
+
+  claim if lies_in(spot, grid, column, row, 0) { is_within(exact, cell, 6 * margin) }
+  claim if is_within(exact, cell, -6 * margin) {
+    lies_in(spot, grid, column, row, allowance(grid, is_rounded))
+  }
+
+  if grid.tramline() is some(line) {
+    turned_cell_is_framed(spot, is_rounded, grid, line, column, row)
+  } else {
+    upright_cell_is_framed(spot, is_rounded, grid, column, row)
+  }
+}
+
+proof fn upright_cell_is_framed(
+  spot: Spot,
+  is_rounded: Bool,
+  grid: Grid,
+  column: Position,
+  row: Position,
+) {
+  spec margin = grid.margin(is_rounded)
+  spec cell = cell_at(grid.frame(), column, row, margin)
+
+  require grid.place is :upright(_), spot.scale > 0
+
+  claim if lies_in(spot, grid, column, row, 0) { is_within(spot, cell, 6 * margin) }
+  claim if is_within(spot, cell, -6 * margin) {
+    lies_in(spot, grid, column, row, allowance(grid, is_rounded))
+  }
 }
 
 proof fn turned_cell_is_framed(
   spot: Spot,
+  is_rounded: Bool,
   grid: Grid,
   line: Tramline,
   column: Position,
   row: Position,
 ) {
-  spec cell = cell_at(grid.frame(), column, row, grid.margin(is_rounded: false))
+  spec margin = grid.margin(is_rounded)
+  spec cell = cell_at(grid.frame(), column, row, margin)
+  spec extra = allowance(grid, is_rounded)
 
   require grid.tramline() == line, spot.scale > 0
 
-  claim if lies_in(spot, grid, column, row, 0) {
-    is_within(image(spot, line), cell, 6 * doubt(line))
-  }
-
-  claim if is_within(image(spot, line), cell, -6 * doubt(line)) {
-    lies_in(spot, grid, column, row, 2 * doubt(line))
+  claim if lies_in(spot, grid, column, row, 0) { is_within(image(spot, line), cell, 6 * margin) }
+  claim if is_within(image(spot, line), cell, -6 * margin) {
+    lies_in(spot, grid, column, row, extra)
   }
 
   spec x = 10 * ahead(spot.x, spot.y, spot.scale, line)
   spec y = 10 * left(spot.x, spot.y, spot.scale, line)
-  turned_cell_has_sides(spot, grid, line, column, row, 0)
-  turned_cell_has_sides(spot, grid, line, column, row, 2 * doubt(line))
-  sides_are_framed(x, cell.west, cell.east, spot.scale, line)
-  sides_are_framed(y, cell.south, cell.north, spot.scale, line)
+  turned_cell_has_sides(spot, grid, line, column, row, margin, 0)
+  turned_cell_has_sides(spot, grid, line, column, row, margin, extra)
+  sides_are_framed(x, cell.west, cell.east, spot.scale, line, margin, extra)
+  sides_are_framed(y, cell.south, cell.north, spot.scale, line, margin, extra)
 }
 
 proof fn turned_cell_has_sides(
@@ -79,12 +130,13 @@ proof fn turned_cell_has_sides(
   line: Tramline,
   column: Position,
   row: Position,
+  margin: Margin,
   extra: Int,
 ) {
-  spec cell = cell_at(grid.frame(), column, row, grid.margin(is_rounded: false))
+  spec cell = cell_at(grid.frame(), column, row, margin)
   spec x = 10 * ahead(spot.x, spot.y, spot.scale, line)
   spec y = 10 * left(spot.x, spot.y, spot.scale, line)
-  spec inset = doubt(line) - extra
+  spec inset = margin - extra
 
   require grid.tramline() == line, spot.scale > 0
 
@@ -95,12 +147,22 @@ proof fn turned_cell_has_sides(
     and -(1 << 52) <= cell.south < cell.north <= 1 << 52
 }
 
-proof fn sides_are_framed(n: Int, low: Int, high: Int, scale: Int, line: Tramline) {
-  spec margin = doubt(line)
+proof fn sides_are_framed(
+  n: Int,
+  low: Int,
+  high: Int,
+  scale: Int,
+  line: Tramline,
+  margin: Int,
+  extra: Int,
+) {
   spec unit = scale * length_of(line)
   spec depth = 6 * margin * unit
+  spec inset = margin - extra
 
   require scale > 0, -(1 << 52) <= low < high <= 1 << 52
+  require (margin == doubt(line) and extra == 2 * margin)
+    or (margin == doubt(line) + 10 and extra == 20)
 
   claim unit > 0
   claim if is_between(n, low + margin, high - margin, scale, line) {
@@ -108,13 +170,57 @@ proof fn sides_are_framed(n: Int, low: Int, high: Int, scale: Int, line: Tramlin
   }
 
   claim if 8 * low * unit - depth < 8 * n * fine < 8 * high * unit + depth {
-    is_between(n, low - margin, high + margin, scale, line)
+    is_between(n, low + inset, high - inset, scale, line)
   }
 
   tramline.compare(n, (low + margin) * scale, scale, line)
   tramline.compare(n, (high - margin) * scale, scale, line)
-  tramline.compare(n, (low - margin) * scale, scale, line)
-  tramline.compare(n, (high + margin) * scale, scale, line)
+  tramline.compare(n, (low + inset) * scale, scale, line)
+  tramline.compare(n, (high - inset) * scale, scale, line)
+}
+
+proof fn corner_is_traced(seen: Point, nearest: Point, drawn: Spot, is_rounded: Bool, grid: Grid) {
+  require is_corner_view(seen, nearest, grid.tramline())
+  require drawn.scale > 0, is_close(nearest, drawn, is_rounded)
+  claim is_corner_trace(seen, drawn, grid.tramline(), grid.margin(is_rounded))
+
+  if grid.tramline() is some(line) {
+    corner_is_near_image(seen, nearest, drawn.scale, line)
+    if is_rounded { rounding_moves_image(nearest, drawn, line) }
+  }
+}
+
+// Half a centimetre east and north is at most 7.5 mm along the rows, or across them.
+proof fn rounding_moves_image(nearest: Point, drawn: Spot, line: Tramline) {
+  require drawn.scale > 0, is_close(nearest, drawn, true)
+  claim is_near(image(drawn, line), image(spot_at(nearest, drawn.scale), line), 10)
+
+  spec x = drawn.x - nearest.x * drawn.scale
+  spec y = drawn.y - nearest.y * drawn.scale
+  spec (east, north) = (Int(line.east()), Int(line.north()))
+  sides_outrun_length(line)
+  halves_add_up(x, y, east, north, drawn.scale, length_of(line))
+  halves_add_up(y, -x, east, north, drawn.scale, length_of(line))
+}
+
+proof fn sides_outrun_length(line: Tramline) {
+  claim 2 * fine * (line.east().abs() + line.north().abs()) <= 3 * length_of(line)
+
+  spec both = line.east().abs() + line.north().abs()
+  spec length = length_of(line)
+  prove both * both <= 2 * square_of(line)
+  prove 8 * (length + 1) * (length + 1) <= 9 * length * length
+  prove (2 * fine * both) * (2 * fine * both) <= (3 * length) * (3 * length)
+}
+
+proof fn halves_add_up(x: Int, y: Int, east: Int, north: Int, scale: Int, length: Int) {
+  require -scale <= 2 * x <= scale, -scale <= 2 * y <= scale
+  require 2 * fine * (east.abs() + north.abs()) <= 3 * length
+  claim -3 * scale * length <= 4 * fine * (x * east + y * north) <= 3 * scale * length
+
+  error_scales(2 * x, scale, east.abs())
+  error_scales(2 * y, scale, north.abs())
+  prove 2 * fine * (east.abs() + north.abs()) * scale <= 3 * length * scale
 }
 
 proof fn corner_is_near_image(seen: Point, drawn: Point, scale: Int, line: Tramline) {
@@ -148,101 +254,159 @@ spec fn finer(at: Fraction, factor: Int) -> Fraction {
   Fraction { step: at.step * factor, steps: at.steps * factor }
 }
 
-proof fn edge_is_near_image(seen: Edge, drawn: Edge, at: Fraction, line: Tramline) {
-  require is_edge_view(seen, drawn, line), 0 <= at.step <= at.steps
-  claim is_near(
-    image(spot_on(drawn, at), line),
-    spot_on(seen, finer(at, length_of(line))),
-    doubt(line),
-  )
+proof fn edge_is_near_image(seen: Edge, drawn: Stroke, at: Fraction, line: Tramline?, margin: Int) {
+  spec from = framed(drawn.from, line)
 
-  corner_is_near_image(seen.from, drawn.from, at.steps - at.step, line)
-  corner_is_near_image(seen.to, drawn.to, at.step, line)
+  require is_trace(seen, drawn, line, margin), 0 <= at.step <= at.steps
+
+  claim is_near(framed(spot_along(drawn, at), line), spot_on(seen, finer(at, from.scale)), margin)
+
+  framing_keeps_strokes(drawn, at, line)
+  edge_is_near_stroke(seen, Stroke { from, to: framed(drawn.to, line) }, at, margin)
+}
+
+proof fn framing_keeps_strokes(drawn: Stroke, at: Fraction, line: Tramline?) {
+  spec exact = Stroke { from: framed(drawn.from, line), to: framed(drawn.to, line) }
+
+  require drawn.from.scale == drawn.to.scale
+
+  claim exact.from.scale == exact.to.scale
+  claim framed(spot_along(drawn, at), line) == spot_along(exact, at)
+}
+
+proof fn edge_is_near_stroke(seen: Edge, exact: Stroke, at: Fraction, margin: Int) {
+  spec scale = exact.from.scale
+
+  require is_near(exact.from, spot_at(seen.from, scale), margin), 0 <= at.step <= at.steps
+  require is_near(exact.to, spot_at(seen.to, scale), margin)
+
+  claim is_near(spot_along(exact, at), spot_on(seen, finer(at, scale)), margin)
+
+  spec error = 3 * margin * scale
+  error_scales(4 * (exact.from.x - seen.from.x * scale), error, at.steps - at.step)
+  error_scales(4 * (exact.from.y - seen.from.y * scale), error, at.steps - at.step)
+  error_scales(4 * (exact.to.x - seen.to.x * scale), error, at.step)
+  error_scales(4 * (exact.to.y - seen.to.y * scale), error, at.step)
 }
 
 proof fn drawn_slivers_are_found(
   seen: Edge,
-  drawn: Edge,
+  drawn: Stroke,
+  is_rounded: Bool,
   grid: Grid,
   column: Position,
   row: Position,
 ) {
-  require is_edge_view(seen, drawn, grid.tramline()), seen.from != seen.to
-  claim every at: Fraction {
-    if 0 <= at.step <= at.steps and lies_in(spot_on(drawn, at), grid, column, row, 0) {
-      passes_through(seen, cell_at(grid.frame(), column, row, grid.margin(is_rounded: false)))
-    }
+  spec margin = grid.margin(is_rounded)
+
+  require is_trace(seen, drawn, grid.tramline(), margin)
+  require stays_out(seen, cell_at(grid.frame(), column, row, margin))
+
+  claim not enters(drawn, grid, column, row, 0)
+
+  prove every at: Fraction {
+    if 0 <= at.step <= at.steps { not lies_in(spot_along(drawn, at), grid, column, row, 0) }
   } by {
-    drawn_sliver_is_found(seen, drawn, at, grid, column, row)
+    drawn_sliver_is_found(seen, drawn, at, is_rounded, grid, column, row)
   }
 }
 
 proof fn drawn_sliver_is_found(
   seen: Edge,
-  drawn: Edge,
+  drawn: Stroke,
   at: Fraction,
+  is_rounded: Bool,
   grid: Grid,
   column: Position,
   row: Position,
 ) {
-  spec cell = cell_at(grid.frame(), column, row, grid.margin(is_rounded: false))
+  spec margin = grid.margin(is_rounded)
+  spec cell = cell_at(grid.frame(), column, row, margin)
 
-  require is_edge_view(seen, drawn, grid.tramline()), seen.from != seen.to
-  require 0 <= at.step <= at.steps, lies_in(spot_on(drawn, at), grid, column, row, 0)
+  require is_trace(seen, drawn, grid.tramline(), margin), 0 <= at.step <= at.steps
 
-  claim passes_through(seen, cell)
+  claim if lies_in(spot_along(drawn, at), grid, column, row, 0) { not stays_out(seen, cell) }
 
-  if grid.tramline() is some(line) {
-    spec finely = finer(at, length_of(line))
-    turned_cell_is_framed(spot_on(drawn, at), grid, line, column, row)
-    edge_is_near_image(seen, drawn, at, line)
-    point_inside_is_found(seen, finely.step, finely.steps, cell)
-  } else {
-    point_inside_is_found(seen, at.step, at.steps, cell)
-  }
+  if not lies_in(spot_along(drawn, at), grid, column, row, 0) { return }
+  spec finely = finer(at, framed(drawn.from, grid.tramline()).scale)
+  cell_is_framed(spot_along(drawn, at), is_rounded, grid, column, row)
+  edge_is_near_image(seen, drawn, at, grid.tramline(), margin)
+  near_spot_is_in_cell(
+    framed(spot_along(drawn, at), grid.tramline()),
+    spot_on(seen, finely),
+    cell,
+    margin,
+  )
+  point_inside_is_noticed(seen, finely, cell)
 }
 
-proof fn drawn_edge_is_near(seen: Edge, drawn: Edge, grid: Grid, column: Position, row: Position) {
-  spec cell = cell_at(grid.frame(), column, row, grid.margin(is_rounded: false))
-  spec extra = 2 * grid.margin(is_rounded: false)
+proof fn point_inside_is_noticed(edge: Edge, at: Fraction, cell: Cell) {
+  require 0 <= at.step <= at.steps, is_in_cell(spot_on(edge, at), cell)
+  claim not stays_out(edge, cell)
 
-  require is_edge_view(seen, drawn, grid.tramline()), passes_through(seen, cell)
+  if edge.from != edge.to { point_inside_is_found(edge, at.step, at.steps, cell) }
+}
 
-  claim any at: Fraction {
-    0 <= at.step <= at.steps and lies_in(spot_on(drawn, at), grid, column, row, extra)
-  }
+proof fn near_spot_is_in_cell(exact: Spot, seen: Spot, cell: Cell, margin: Int) {
+  require is_near(exact, seen, margin)
+  claim if is_within(exact, cell, 6 * margin) { is_in_cell(seen, cell) }
+  claim if is_in_cell(seen, cell) { is_within(exact, cell, -6 * margin) }
+}
+
+proof fn drawn_edge_is_near(
+  seen: Edge,
+  drawn: Stroke,
+  is_rounded: Bool,
+  grid: Grid,
+  column: Position,
+  row: Position,
+) {
+  spec cell = cell_at(grid.frame(), column, row, grid.margin(is_rounded))
+  spec extra = allowance(grid, is_rounded)
+
+  require is_trace(seen, drawn, grid.tramline(), grid.margin(is_rounded)),
+    passes_through(seen, cell)
+
+  claim enters(drawn, grid, column, row, extra)
 
   middle_is_inside(seen, cell)
   prove every at: Fraction {
     if 0 <= at.step <= at.steps and is_inside(seen, at.step, at.steps, cell) {
-      lies_in(spot_on(drawn, at), grid, column, row, extra)
+      lies_in(spot_along(drawn, at), grid, column, row, extra)
     }
   } by {
-    drawn_spot_is_near(seen, drawn, at, grid, column, row)
+    drawn_spot_is_near(seen, drawn, at, is_rounded, grid, column, row)
   }
 }
 
 proof fn drawn_spot_is_near(
   seen: Edge,
-  drawn: Edge,
+  drawn: Stroke,
   at: Fraction,
+  is_rounded: Bool,
   grid: Grid,
   column: Position,
   row: Position,
 ) {
-  spec cell = cell_at(grid.frame(), column, row, grid.margin(is_rounded: false))
+  spec margin = grid.margin(is_rounded)
+  spec cell = cell_at(grid.frame(), column, row, margin)
 
-  require is_edge_view(seen, drawn, grid.tramline())
+  require is_trace(seen, drawn, grid.tramline(), margin)
   require 0 <= at.step <= at.steps, is_inside(seen, at.step, at.steps, cell)
 
-  claim lies_in(spot_on(drawn, at), grid, column, row, 2 * grid.margin(is_rounded: false))
+  claim lies_in(spot_along(drawn, at), grid, column, row, allowance(grid, is_rounded))
 
+  spec factor = framed(drawn.from, grid.tramline()).scale
   prove at.steps > 0
-  if grid.tramline() is some(line) {
-    finer_is_inside(seen, at, length_of(line), cell)
-    edge_is_near_image(seen, drawn, at, line)
-    turned_cell_is_framed(spot_on(drawn, at), grid, line, column, row)
-  }
+  finer_is_inside(seen, at, factor, cell)
+  edge_is_near_image(seen, drawn, at, grid.tramline(), margin)
+  near_spot_is_in_cell(
+    framed(spot_along(drawn, at), grid.tramline()),
+    spot_on(seen, finer(at, factor)),
+    cell,
+    margin,
+  )
+  cell_is_framed(spot_along(drawn, at), is_rounded, grid, column, row)
 }
 
 proof fn finer_is_inside(edge: Edge, at: Fraction, factor: Int, cell: Cell) {
@@ -278,98 +442,107 @@ spec fn is_on_edge(a: Arrow, b: Arrow) -> Bool {
 }
 
 proof fn drawn_winding_is_like_centre(
-  seen: Outline,
-  drawn: Outline,
+  seen: Strip,
+  drawn: Drawing,
   spot: Spot,
   grid: Grid,
   column: Position,
   row: Position,
 ) {
-  spec cell = cell_at(grid.frame(), column, row, grid.margin(is_rounded: false))
+  spec cell = cell_at(grid.frame(), column, row, seen.margin)
+  spec edges = seen.outline.edges
 
-  require tramline.is_view(seen.edges, drawn.edges, grid.tramline())
+  require is_seen_as(seen, drawn, grid), spot.scale == drawn.scale
   require lies_in(spot, grid, column, row, 0)
-  require every edge in seen.edges { not passes_through(edge, cell) }
+  require every edge in edges { not passes_through(edge, cell) }
 
-  claim drawn.edges.sum(edge => crossing(edge, spot))
-    == seen.edges.sum(edge => turns_around_centre(edge, cell))
+  claim strokes_of(drawn.corners).sum(stroke => stroke_crossing(stroke, spot))
+    == edges.sum(edge => turns_around_centre(edge, cell))
 
-  if grid.tramline() is some(line) {
-    turned_cell_is_framed(spot, grid, line, column, row)
-    turning_keeps_winding(seen.edges, drawn.edges, spot, line, cell)
-    winding_is_like_centre(seen.edges, image(spot, line), cell)
-  } else {
-    // Nothing was turned, so the spot is its own image.
-    upright_cell_is_framed(spot, grid, column, row)
-    winding_is_like_centre(seen.edges, spot, cell)
-  }
+  spec exact = framed(spot, grid.tramline())
+  cell_is_framed(spot, drawn.is_rounded, grid, column, row)
+  strip_is_traced(seen, drawn, grid)
+  trace_stays_out(seen, drawn, cell)
+  framing_keeps_winding(
+    traced(seen, drawn),
+    strokes_of(drawn.corners),
+    spot,
+    grid.tramline(),
+    cell,
+    seen.margin,
+  )
+  ring_can_be_padded(edges, drawn.nearest, grid.tramline())
+  padding_keeps_winding(edges, sides_of(drawn.nearest), edges[0].from, exact)
+  winding_is_like_centre(edges, exact, cell)
 }
 
 // As in proofs/exclusion, the two counts only differ by an amount at each end of an edge.
-spec fn at_end(seen: Point, drawn: Point, spot: Spot, line: Tramline, cell: Cell) -> Int {
+spec fn at_end(seen: Point, drawn: Spot, spot: Spot, given: Tramline?, cell: Cell) -> Int {
   opaque
-  end = spot_at(drawn, spot.scale)
-  swept(arrow(spot, end), Arrow { x: line.east(), y: line.north() })
-    + nudged(seen, image(end, line), image(spot, line), cell)
+  line = given else return nudged(seen, drawn, spot, cell)
+  swept(arrow(spot, drawn), Arrow { x: line.east(), y: line.north() })
+    + nudged(seen, image(drawn, line), image(spot, line), cell)
 }
 
-proof fn turning_keeps_winding(
+proof fn framing_keeps_winding(
   seen: [Edge],
-  drawn: [Edge],
+  drawn: [Stroke],
   spot: Spot,
-  line: Tramline,
+  line: Tramline?,
   cell: Cell,
+  margin: Margin,
 ) {
   spec last = seen.size - 1
 
-  require seen.size == drawn.size, seen.size > 0, geometry.is_chain(seen), geometry.is_chain(drawn)
-  require spot.scale > 0, is_within(image(spot, line), cell, 6 * doubt(line))
+  require seen.size == drawn.size, seen.size > 0, geometry.is_chain(seen)
+  require every i in 1..drawn.size { drawn[i - 1].to == drawn[i].from }
+  require is_within(framed(spot, line), cell, 6 * margin)
   require every i in 0..seen.size {
-    is_edge_view(seen[i], drawn[i], line)
-      and seen[i].from != seen[i].to
-      and not passes_through(seen[i], cell)
+    is_trace(seen[i], drawn[i], line, margin)
+      and drawn[i].from.scale == spot.scale
+      and stays_out(seen[i], cell)
   }
 
-  claim drawn.sum(edge => crossing(edge, spot))
-    == seen.sum(edge => crossing(edge, image(spot, line)))
+  claim drawn.sum(stroke => stroke_crossing(stroke, spot))
+    == seen.sum(edge => crossing(edge, framed(spot, line)))
       + at_end(seen[last].to, drawn[last].to, spot, line, cell)
       - at_end(seen[0].from, drawn[0].from, spot, line, cell)
 
-  turned_rays_differ_at_ends(seen[last], drawn[last], spot, line, cell)
+  framed_rays_differ_at_ends(seen[last], drawn[last], spot, line, cell, margin)
   if last > 0 {
-    turning_keeps_winding(seen[..last], drawn[..last], spot, line, cell)
+    framing_keeps_winding(seen[..last], drawn[..last], spot, line, cell, margin)
   }
 }
 
-proof fn turned_rays_differ_at_ends(
+proof fn framed_rays_differ_at_ends(
   seen: Edge,
-  drawn: Edge,
+  drawn: Stroke,
   spot: Spot,
-  line: Tramline,
+  given: Tramline?,
   cell: Cell,
+  margin: Margin,
 ) {
-  require spot.scale > 0, is_within(image(spot, line), cell, 6 * doubt(line))
-  require is_edge_view(seen, drawn, line), seen.from != seen.to, not passes_through(seen, cell)
-  claim crossing(drawn, spot) - crossing(seen, image(spot, line))
-    == at_end(seen.to, drawn.to, spot, line, cell) - at_end(seen.from, drawn.from, spot, line, cell)
+  require drawn.from.scale == spot.scale, is_within(framed(spot, given), cell, 6 * margin)
+  require is_trace(seen, drawn, given, margin), stays_out(seen, cell)
+  claim stroke_crossing(drawn, spot) - crossing(seen, framed(spot, given))
+    == at_end(seen.to, drawn.to, spot, given, cell)
+      - at_end(seen.from, drawn.from, spot, given, cell)
 
-  spec from = spot_at(drawn.from, spot.scale)
-  spec to = spot_at(drawn.to, spot.scale)
-  spec way = Arrow { x: line.east(), y: line.north() }
-  corner_is_near_image(seen.from, drawn.from, spot.scale, line)
-  corner_is_near_image(seen.to, drawn.to, spot.scale, line)
   rounded_rays_differ_at_ends(
     seen,
-    image(from, line),
-    image(to, line),
-    image(spot, line),
+    framed(drawn.from, given),
+    framed(drawn.to, given),
+    framed(spot, given),
     cell,
-    doubt(line),
+    margin,
   )
-  image_is_swung(spot, from, line)
-  image_is_swung(spot, to, line)
-  swung_rays_differ_at_ends(arrow(spot, from), arrow(spot, to), way)
-  prove crossing(drawn, spot) == passing(arrow(spot, from), arrow(spot, to))
+
+  if given is some(line) {
+    spec way = Arrow { x: line.east(), y: line.north() }
+    image_is_swung(spot, drawn.from, line)
+    image_is_swung(spot, drawn.to, line)
+    swung_rays_differ_at_ends(arrow(spot, drawn.from), arrow(spot, drawn.to), way)
+  }
 }
 
 // ## Swinging the ray from east to the tramline's way
@@ -461,9 +634,8 @@ spec fn is_rounding(seen: Edge, from: Spot, to: Spot, spot: Spot, cell: Cell, ma
   is_near(from, spot_at(seen.from, spot.scale), margin)
     and is_near(to, spot_at(seen.to, spot.scale), margin)
     and is_within(spot, cell, 6 * margin)
-    and 0 <= margin <= 1
-    and seen.from != seen.to
-    and not passes_through(seen, cell)
+    and 0 <= margin
+    and stays_out(seen, cell)
 }
 
 proof fn rounded_rays_differ_at_ends(
@@ -505,7 +677,7 @@ proof fn rounded_end_shows_side(
   margin: Int,
 ) {
   require is_near(exact, spot_at(end, spot.scale), margin), is_within(spot, cell, 6 * margin)
-  require cell.west < cell.east, seen.from != seen.to, not passes_through(seen, cell)
+  require cell.west < cell.east, stays_out(seen, cell)
   require end == seen.from or end == seen.to
   claim if rises(arrow(spot, exact)) != north_of(end, spot) {
     is_east_of(seen, cell) == (end.x >= cell.east)
@@ -581,7 +753,7 @@ proof fn blend_is_near(
 proof fn point_shows_side(edge: Edge, at: Fraction, cell: Cell) {
   spec point = spot_on(edge, at)
 
-  require cell.west < cell.east, edge.from != edge.to, not passes_through(edge, cell)
+  require cell.west < cell.east, stays_out(edge, cell)
   require 0 <= at.step <= at.steps,
     at.steps > 0,
     cell.south * at.steps < point.y < cell.north * at.steps
