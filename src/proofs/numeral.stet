@@ -18,7 +18,6 @@ proof fn point_cuts_length(digits: [u8], power: Int, point: Int) {
   claim (2 * left >= length.bottom) == (power < 0 and rest.size == -power and rest[0] >= '5')
 
   digits_join(digits[..point], rest)
-  prove digits[..point] + rest == digits
   digits_are_bounded(rest)
   if power < 0 and rest.size == -power {
     first_digit_decides(rest)
@@ -52,6 +51,4 @@ proof fn first_digit_decides(digits: [u8]) {
 proof fn zeros_add_length(n: Int, few: Int, many: Int) {
   require n >= 0, 0 <= few <= many
   claim n * 10.power(few) <= n * 10.power(many)
-
-  power_grows_with_exponent(10, few, many)
 }

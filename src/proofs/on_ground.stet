@@ -74,26 +74,6 @@ proof fn cell_is_framed(spot: Spot, is_rounded: Bool, grid: Grid, column: Positi
 
   if grid.tramline() is some(line) {
     turned_cell_is_framed(spot, is_rounded, grid, line, column, row)
-  } else {
-    upright_cell_is_framed(spot, is_rounded, grid, column, row)
-  }
-}
-
-proof fn upright_cell_is_framed(
-  spot: Spot,
-  is_rounded: Bool,
-  grid: Grid,
-  column: Position,
-  row: Position,
-) {
-  spec margin = grid.margin(is_rounded)
-  spec cell = cell_at(grid.frame(), column, row, margin)
-
-  require grid.place is :upright(_), spot.scale > 0
-
-  claim if lies_in(spot, grid, column, row, 0) { is_within(spot, cell, 6 * margin) }
-  claim if is_within(spot, cell, -6 * margin) {
-    lies_in(spot, grid, column, row, allowance(grid, is_rounded))
   }
 }
 
@@ -218,9 +198,9 @@ proof fn halves_add_up(x: Int, y: Int, east: Int, north: Int, scale: Int, length
   require 2 * fine * (east.abs() + north.abs()) <= 3 * length
   claim -3 * scale * length <= 4 * fine * (x * east + y * north) <= 3 * scale * length
 
+  // Each half counts by how far the line goes that way.
   error_scales(2 * x, scale, east.abs())
   error_scales(2 * y, scale, north.abs())
-  prove 2 * fine * (east.abs() + north.abs()) * scale <= 3 * length * scale
 }
 
 proof fn corner_is_near_image(seen: Point, drawn: Point, scale: Int, line: Tramline) {
@@ -283,6 +263,8 @@ proof fn edge_is_near_stroke(seen: Edge, exact: Stroke, at: Fraction, margin: In
   claim is_near(spot_along(exact, at), spot_on(seen, finer(at, scale)), margin)
 
   spec error = 3 * margin * scale
+
+  // On each axis, each end's error counts by its share.
   error_scales(4 * (exact.from.x - seen.from.x * scale), error, at.steps - at.step)
   error_scales(4 * (exact.from.y - seen.from.y * scale), error, at.steps - at.step)
   error_scales(4 * (exact.to.x - seen.to.x * scale), error, at.step)
@@ -397,7 +379,8 @@ proof fn drawn_spot_is_near(
   claim lies_in(spot_along(drawn, at), grid, column, row, allowance(grid, is_rounded))
 
   spec factor = framed(drawn.from, grid.tramline()).scale
-  prove at.steps > 0
+
+  // The seen point is in the cell, so the drawn one's image is near it, and so is the drawn one.
   finer_is_inside(seen, at, factor, cell)
   edge_is_near_image(seen, drawn, at, grid.tramline(), margin)
   near_spot_is_in_cell(

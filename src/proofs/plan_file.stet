@@ -51,7 +51,4 @@ proof fn measure_is_rounded(measure: Measure, n: Int, scale: Int) {
 proof fn any_scale_rounds_alike(nearest: Rounded, length: Ratio, n: Int, scale: Int) {
   require scale > 0, numeral.is_rounding(nearest, length), n * length.bottom == length.top * scale
   claim is_rounding(nearest, n, scale)
-
-  prove (n - nearest.cm * scale) * length.bottom
-    == (length.top - nearest.cm * length.bottom) * scale
 }

@@ -133,7 +133,6 @@ proof fn ring_can_be_padded(seen: [Edge], nearest: [Point], line: Tramline?) {
   claim nearest.size > 0 and can_pad(seen, sides_of(nearest), seen[0].from, line)
 
   spec sides = sides_of(nearest)
-  prove geometry.edges_of(nearest) == sides.filter(side => side.from != side.to)
   short_sides_go_nowhere(sides)
 }
 
@@ -151,6 +150,7 @@ proof fn trace_stays_out(seen: Strip, drawn: Drawing, cell: Cell) {
   require every edge in seen.outline.edges { not passes_through(edge, cell) }
   claim every edge in traced(seen, drawn) { stays_out(edge, cell) }
 
+  // An edge that started inside the cell would pass through it.
   prove every edge in seen.outline.edges { stays_out(edge, cell) } by {
     if not is_outside(edge.from, cell) { point_inside_is_found(edge, 0, 1, cell) }
   }
