@@ -23,7 +23,7 @@ None.
 - A cell gets the mean of its zones' rates, weighted by area, with ground outside every zone counted as zero. So a cell that hangs over the field's edge gets less than its zone's rate.
 - Where zones overlap, the later one in the plan wins, so an island can be drawn on top of the zone around it.
 - A cell that only shares a side or a corner with a strip doesn't overlap it, but any sliver does. No margin is added for drift, so that has to be drawn into the strip.
-- If any coordinate of a strip isn't a whole centimetre, the whole of that strip keeps a centimetre more from the cells, so a cell that it only touches gets zero. The plan's other strips, and its zones' decimals, make no difference to that.
+- If any coordinate of a strip isn't a whole centimetre, that strip gets a centimetre of margin all around, so a cell that it only touches gets zero. The plan's other strips, and its zones' decimals, make no difference to that.
 - With a tramline that doesn't run due north, south, east or west, a cell that touches a strip gets zero too, and so may one that's up to 3 mm from it. For a strip in whole centimetres, a centimetre is the most that's allowed.
 - At those angles, the advice and the grid's extent take each corner of a zone to the nearest centimetre, and then to the nearest millimetre along the rows and across them. So a corner that's 1 mm into a row adds that row to the grid. A zone that comes out with no width, on the line between two rows or columns, is given the one to the driver's left or ahead.
 - A cell gets zero if a strip's spike, or a link between two of its parts, passes through it, though they share no area. Parts that are listed as separate strips need no link.

@@ -29,7 +29,7 @@ The second prints [examples/wheat.txt](examples/wheat.txt), where the gap is a b
 The exit code is 1 for a plan or a map that's refused, and 2 for a wrong command line or a file that can't be read or written. `write` replaces an old map, but not a file that holds anything else.
 
 ## The plan
-A plan is JSON, like [examples/wheat.json](examples/wheat.json). Lengths are metres with at most two decimals, and rates are whole kg/ha up to 65,535.
+A plan is JSON, like [examples/wheat.json](examples/wheat.json). Lengths are metres. An outline's may have any number of decimals, but `cell_size` and the tramline's points have to be whole centimetres. Rates are whole kg/ha up to 65,535.
 
 | Field | Meaning |
 |-|-|
@@ -43,6 +43,12 @@ A plan is JSON, like [examples/wheat.json](examples/wheat.json). Lengths are met
 An outline is a list of `[east, north]` corners on flat ground, such as UTM, and not degrees. It mustn't go around some ground and then back again, or cross itself. It counts as crossing itself if two edges cross between their corners, or if it goes clockwise around some of its inside ground and anticlockwise around some other. So parts that touch or are linked have to be drawn the same way, or listed separately. Spikes are accepted, and so are keyholes, whose holes aren't inside ground.
 
 A crossing that's exactly at a corner is still let through if all the inside ground goes one way. That can be a spike or a link that crosses an edge, or a loop within the outline's own ground. Such a loop is inside if it goes the same way as the outline, and is a hole if it goes the other way.
+
+An outline can be pasted in as a mapping program exports it, with corners like `[512040.318274, 1.42e-14]`. For the grid, the advice, hidden zones and whether the outline is accepted, each coordinate counts as the nearest centimetre. That goes by its digits, and a half goes away from zero, so `1.005` is 1.01 and `-0.005` is -0.01. Neighbouring corners that then fall together count as one.
+
+**The limit:** an outline that then has no area, or crosses itself, is refused, even if it was sound as written. That can happen where it's narrower than about a centimetre and a half, so widen that part or leave it out.
+
+A strip still protects every cell that it overlaps as it's written. So if any of its coordinates isn't a whole centimetre, it gets a margin. The cells that it only touches get zero too, and so may others within 3 cm of it, but none further off.
 
 With no tramline, the grid's rows run east from the zones' south-west corner. Any grid is at most 4,096 cells each way.
 
@@ -73,7 +79,7 @@ With A and B from the tractor's guidance, each row of the map is one pass. This 
 
 The line through A and B runs down the middle of a row, and A is on the side between two columns. Of that endless pattern, the grid is the smallest block that covers the zones, so A and B may be far outside it.
 
-A tramline that runs due north, south, east or west is as exact as none. At any other angle, each corner is taken to the nearest millimetre, along the rows and across them. To make up for that, a cell that touches a strip is excluded too, and so may one be that's within 3 mm of it. Which outlines are accepted, and which zones are hidden, don't depend on the tramline.
+A tramline that runs due north, south, east or west is as exact as none. At any other angle, each corner goes from its centimetre to the nearest millimetre, along the rows and across them. To make up for that, a cell that touches a strip is excluded too, and so may one be that's within 3 mm of it, or within the same 3 cm of a finer strip. Which outlines are accepted, and which zones are hidden, don't depend on the tramline.
 
 ## Warnings
 `write` warns on standard error, and still saves the map and exits with 0:
@@ -110,11 +116,11 @@ Numbers are big-endian, and unsigned unless it says otherwise.
 In an `FRM2` file with cells of size s, count columns c and rows r from 0. Facing from A to B, a cell reaches from (first column + c) × s ahead of A to s further on. Its middle is (first row + r) × s to the left of the line through A and B. Negative distances are behind A, or to the right.
 
 ## What's proved, and what isn't
-**Proved of every file that's saved,** from the JSON that was read to the file's bytes:
-- Every strip, every zone's rates, each product's maximum, step and bag size, the cell size and `rate_count` reach the planner as the JSON gives them. With a tramline, each corner is turned to the nearest millimetre. The grid covers every zone that gives a rate, as the planner gets it.
+**Proved of every file that's saved,** from what Stet's JSON reader returns to the file's bytes:
+- Every strip, every zone's rates, each product's maximum, step and bag size, the cell size and `rate_count` reach the planner as the JSON gives them. Each coordinate of an outline is taken to the centimetre that's nearest to its digits, with a half going away from zero. With a tramline, each corner is then turned to the nearest millimetre. The grid covers every zone that gives a rate, as the planner gets it.
 - The file has just the plan's A and B, or none, and the very grid that the rates were worked out for.
-- A cell gets zero if any point inside it is on a strip's outline, or is ground that the outline winds around, however thin the sliver. That's proved at every angle, of the strip as the JSON draws it and of the cell where the file puts it on the ground, with the tramline along the middle of a row.
-- No other cell is counted as excluded, except that with a slanting tramline, one may be that's less than 3 mm from a strip.
+- A cell gets zero if any point inside it is on a strip's outline, or is ground that the outline winds around, however thin the sliver. That's proved at every angle, of the strip as the JSON writes it, with all of its decimals, and of the cell where the file puts it on the ground, with the tramline along the middle of a row.
+- No other cell is counted as excluded, with two exceptions. One may be that's less than 3 cm from a strip with a coordinate that isn't a whole centimetre. With a slanting tramline, one may be that's less than 3 mm from any strip.
 - No cell is above its product's maximum, every cell's rate is a multiple of the step, and no table has more than `rate_count` rates.
 - Every cell that isn't excluded gets the table's nearest rate to its advice, or the lower of two. No permitted table would misplace less over those cells. So a product's map can't be all zeros if one of them is advised a whole step, and the maximum allows one. Working out each cell's advice is only tested.
 - It isn't saved until the file system has said that it isn't the plan, and that any file in its place is empty or starts as a rate map does.
@@ -126,13 +132,14 @@ In an `FRM2` file with cells of size s, count columns c and rows r from 0. Facin
 - When `write` succeeds, its last list of warnings has one for each product whose cells in that file are all zero, and for no other. Printing the list is only tested.
 - Each product's number of bags covers its cells, and one bag fewer wouldn't.
 
-**Where the proofs stop:** they rely on Stet's own claims about JSON, CRC-32 and files. They don't say that a good plan is accepted, or that a run finishes without a panic or running out of memory.
+**Where the proofs stop:** they rely on Stet's own claims about CRC-32 and files. Stet has none about JSON that keeps a number's digits, so reading the JSON into its fields, and splitting a number into its sign, digits and exponent, are only tested. They don't say that a good plan is accepted, or that a run finishes without a panic or running out of memory.
 
 **Also checked on every run:** before `write` saves a file, it decodes the bytes, and stops unless they give exactly the planned map.
 
 **Only tested:**
 - Each cell's advice and its rounding, against plain polygon clipping, and for a turned grid against cells laid on the ground with sines and cosines. The advice uses floats.
 - Which plans are accepted or refused, and the other warnings. Outlines that go over their own edges are tested against a flood fill, and those that go both ways against sampling all of their ground.
+- That no plan is refused for its decimals, up to a million of them, and that whole centimetres give the same plan however they're written.
 - Which zones are hidden, against plain polygon clipping, down to slivers of half a square centimetre that cross the largest grid.
 - That the grid is the smallest that starts at the zones' south-west corner, or the smallest block of a tramline's cells.
 - That a tramline changes neither which outlines are accepted nor which zones are hidden.
