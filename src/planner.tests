@@ -144,23 +144,8 @@ fn points_json(points: [(Int, Int)], places: decimal.Places) -> Text {
     + "]"
 }
 
-test "a fine strip protects every cell that it overlaps as it's written, and costs none far off" (
-  heading: Heading,
-  triangle: Triangle,
-  nudges: [(Nudge, Nudge); 6],
-  size: SmallSize,
-) {
-  // Each corner is written twice, a little apart, so most of those pairs fall together.
-  corners = List.filled_by(6, i => {
-    (100 * triangle.xs[i / 2] + nudges[i].0, 100 * triangle.ys[i / 2] + nudges[i].1)
-  })
-
-  var tramline_field = ""
-  if each(true, false) {
-    Tramline { a, b } = heading.line() else return
-    tramline_field = `"tramline": ` + "{points_json([(a.east, a.north), (b.east, b.north)], 2)},"
-  }
-
+// The corners are in tenths of a millimetre.
+fn check_fine_strip(corners: [(Int, Int)], size: SmallSize, tramline_field: Str = "") {
   source = """
     \{"cell_size": 0.0{size}, "rate_count": 2, {tramline_field}
      "products": [\{"name": "N", "max_rate": 100, "rate_step": 100}],
@@ -184,10 +169,34 @@ test "a fine strip protects every cell that it overlaps as it's written, and cos
       if is_in_field and level == 0 {
         // This is 2 cm beyond each side, which is under 3 cm from a corner.
         around = ground(map.grid, (column, column + 1), (row, row + 1), 2.0)
-        expect shapes.area_within(strip, around) > 0.0
+        expect shapes.reaches(strip, around)
       }
     }
   }
+}
+
+test "a fine strip protects every cell that it overlaps as it's written, and costs none far off" (
+  heading: Heading,
+  triangle: Triangle,
+  nudges: [(Nudge, Nudge); 6],
+  size: SmallSize,
+) {
+  // Each corner is written twice, a little apart, so most of those pairs fall together.
+  corners = List.filled_by(6, i => {
+    (100 * triangle.xs[i / 2] + nudges[i].0, 100 * triangle.ys[i / 2] + nudges[i].1)
+  })
+
+  var tramline_field = ""
+  if each(true, false) {
+    Tramline { a, b } = heading.line() else return
+    tramline_field = `"tramline": ` + "{points_json([(a.east, a.north), (b.east, b.north)], 2)},"
+  }
+
+  check_fine_strip(corners, size, tramline_field)
+}
+
+test "a fine strip's spike may be rounded into a sliver" {
+  check_fine_strip([(100, -50), (100, 0), (0, 0), (0, -50), (300, -50)], 1)
 }
 
 test "rounding both of a corner's coordinates can't take it out of a diagonal cell" {

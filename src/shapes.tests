@@ -51,14 +51,22 @@ pub fn clip_to_convex(ring: Ring, shape: Outline) -> Ring {
 }
 
 // The area of the ring that's in a window, which is convex and goes anticlockwise.
-pub fn area_within(ring: Ring, window: Ring) -> F64 {
+pub fn area_within(ring: Ring, window: Ring) -> F64 { ring_area(clip_to_window(ring, window)) }
+
+// Whether the window has some of the ring's ground, or of its outline, as it may have of a spike.
+pub fn reaches(ring: Ring, window: Ring) -> Bool {
+  edges: List<Ring> = List.filled_by(ring.size, i => [ring[i], ring[(i + 1) % ring.size]])
+  area_within(ring, window) > 1e-9 or edges.any(edge => not clip_to_window(edge, window).is_empty())
+}
+
+fn clip_to_window(ring: Ring, window: Ring) -> Ring {
   var kept = copy ring
   for i, a in window {
     b = window[(i + 1) % window.size]
     kept = clip(kept, p => (b.0 - a.0) * (p.1 - a.1) - (b.1 - a.1) * (p.0 - a.0))
   }
 
-  ring_area(kept)
+  kept
 }
 
 // Keeps the part of the ring where `depth` isn't negative.
