@@ -116,23 +116,23 @@ Numbers are big-endian, and unsigned unless it says otherwise.
 In an `FRM2` file with cells of size s, count columns c and rows r from 0. Facing from A to B, a cell reaches from (first column + c) × s ahead of A to s further on. Its middle is (first row + r) × s to the left of the line through A and B. Negative distances are behind A, or to the right.
 
 ## What's proved, and what isn't
-**Proved of every file that's saved,** from what Stet's JSON reader returns to the file's bytes:
-- Every strip, every zone's rates, each product's maximum, step and bag size, the cell size and `rate_count` reach the planner as the JSON gives them. Each coordinate of an outline is taken to the centimetre that's nearest to its digits, with a half going away from zero. With a tramline, each corner is then turned to the nearest millimetre. The grid covers every zone that gives a rate, as the planner gets it.
-- The file has just the plan's A and B, or none, and the very grid that the rates were worked out for.
-- A cell gets zero if any point inside it is on a strip's outline, or is ground that the outline winds around, however thin the sliver. That's proved at every angle, of the strip as the JSON writes it, with all of its decimals, and of the cell where the file puts it on the ground, with the tramline along the middle of a row.
-- No other cell is counted as excluded, with two exceptions. One may be that's less than 3 cm from a strip with a coordinate that isn't a whole centimetre. With a slanting tramline, one may be that's less than 3 mm from any strip.
+**Proved of every file that's saved:**
+- A cell gets zero if a strip overlaps it on the ground, however thin the sliver. That holds at every angle, and of the strip as it's written, with all of its decimals. A strip's outline counts as part of it, but a hole in it doesn't.
+- No other cell is excluded, unless it's less than 3 cm from a strip with a coordinate that isn't a whole centimetre, or less than 3 mm from any strip when the tramline slants.
 - No cell is above its product's maximum, every cell's rate is a multiple of the step, and no table has more than `rate_count` rates.
-- Every cell that isn't excluded gets the table's nearest rate to its advice, or the lower of two. No permitted table would misplace less over those cells. So a product's map can't be all zeros if one of them is advised a whole step, and the maximum allows one. Working out each cell's advice is only tested.
-- It isn't saved until the file system has said that it isn't the plan, and that any file in its place is empty or starts as a rate map does.
+- Every cell that isn't excluded gets the table's nearest rate to its advice, or the lower of two. No permitted table would misplace less over those cells. So a product gets something if any such cell is advised a whole step, and the maximum allows one. Working out each cell's advice is only tested.
+- The map is made from all of the plan's strips, rates and limits, with none lost or changed. Each coordinate of an outline is taken to its nearest centimetre, with a half going away from zero. With a tramline, each corner is then turned to the nearest millimetre.
+- The grid covers every zone that gives a rate, once its corners are rounded. The file holds that same grid, and the plan's A and B if it has a tramline.
+- Before saving, `write` has checked that the map's path doesn't lead to the plan, and that any file there is empty or starts as a rate map does. It checks before it works out the map, so a file that's put there during the run is overwritten.
 
 **Proved of the file and the order:**
 - Every map is written in the layout above, and reads back as the same map.
 - A file is accepted exactly if it holds a map in that layout, with the right checksum, and decoding never panics. A checksum can't notice all possible damage.
-- When `write` succeeds, it has printed just the order for the cells in the file that it saved. When `show` succeeds, its output ends with the order for the cells in the file that it read. When it refuses a file, it prints no order.
-- When `write` succeeds, its last list of warnings has one for each product whose cells in that file are all zero, and for no other. Printing the list is only tested.
+- When `write` succeeds, it has printed just the order for the cells in the file that it saved. When `show` succeeds, its output ends with the order for the cells in the file that it read. When `show` refuses a file, it prints no order.
+- When `write` succeeds, it has made a "gets nothing" warning for each product whose saved cells are all zero, and for no other. Printing those warnings is only tested.
 - Each product's number of bags covers its cells, and one bag fewer wouldn't.
 
-**Where the proofs stop:** they rely on Stet's own claims about CRC-32 and files. Stet has none about JSON that keeps a number's digits, so reading the JSON into its fields, and splitting a number into its sign, digits and exponent, are only tested. They don't say that a good plan is accepted, or that a run finishes without a panic or running out of memory.
+**Where the proofs stop:** they start once the plan's JSON has been read. Reading it into its fields, and splitting a number into its sign, digits and exponent, are only tested. The proofs rely on Stet's own claims about CRC-32 and files. They don't say that a good plan is accepted, or that a run finishes without a panic or running out of memory.
 
 **Also checked on every run:** before `write` saves a file, it decodes the bytes, and stops unless they give exactly the planned map.
 
