@@ -1,6 +1,7 @@
 // ratemap write PLAN MAP
 // ratemap show MAP
 import cli
+import file_changes { Snapshot }
 import io
 import system
 import ./map_file
@@ -41,7 +42,24 @@ claim before io.save(path, _, _) {
     }
 }
 
-claim never uses files except [files.read, io.save]
+// A file is only replaced if it still has the bytes that were seen, which are none or a map's.
+claim before Snapshot.replace_if_unchanged(seen, _, _, _) {
+  if seen.bytes is some(bytes) {
+    bytes.is_empty() or bytes.starts_with("FRM1") or bytes.starts_with("FRM2")
+  }
+}
+
+// Only a path in /dev, such as /dev/null, can't be guarded against a change, and is just written.
+claim before io.save(path, _, _) {
+  (any io.save_new(tried, _, _) failed io.Error(error) {
+    tried == path and error.reason == :invalid
+  })
+    or any Snapshot.replace_if_unchanged(_, tried, _, _) failed io.Error(error) {
+      tried == path and error.reason == :invalid
+    }
+}
+
+claim never uses files except [files.read, io.save, io.save_new, Snapshot.replace_if_unchanged]
 
 // Turns an adviser's zones into a fertilizer spreader's rate map.
 data Options { command: Command }

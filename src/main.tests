@@ -1,4 +1,5 @@
 // These tests run the real main on a simulated machine.
+import sim
 import server/scenarios {
   CommandResult, check_all_or_nothing, check_concurrent, read_file, read_file_bytes, run_command,
   start_command, write_file,
@@ -428,6 +429,49 @@ test "a file is replaced exactly if it's empty or starts as a map does, however 
       expect run == failure(2, "map: this isn't a rate map, so it won't be replaced")
       expect read_file_bytes("map") == was
     }
+  })
+}
+
+type Arrival = refused | overwritten | after_the_save
+
+// Runs `write`, and saves a file at the map's path just before this one of its file operations.
+// Returns none if it has fewer.
+fn arrive_during_write(path: Str, contents: [u8], operation: Int) -> Arrival? {
+  (run, arrival) = sim.pause_at_file_operation(
+    operation,
+    1m,
+    () => run_command("write small {path}"),
+    _ => write_file(path, contents),
+  )
+
+  if arrival is none { return none }
+  is_kept = read_file_bytes(path) == copy contents
+  if run.exit_code == 0 {
+    return if is_kept { :after_the_save } else { :overwritten }
+  }
+
+  expect is_kept and run == failure(2, "{path}: this isn't a rate map, so it won't be replaced")
+  :refused
+}
+
+test "a file that arrives during a run is kept, unless an old map is just being renamed over"
+    with scenarios {
+  had = each(none, some(""), some("FRM1 and the rest"))
+  contents = each(wheat, "FRM3 and the rest")
+  with_tool(() => {
+    var arrivals = List<Arrival>()
+    loop {
+      path = "map{arrivals.size}"
+      if had is some(text) { write_file(path, text) }
+      arrivals.push(arrive_during_write(path, contents, arrivals.size + 1) else break)
+    }
+
+    // No system can replace a file only if it's unchanged. Stet's last look at it comes after the
+    // sync, and is followed by these few operations, which end with the rename.
+    unguarded = List.filled(if had is none { 0 } else { 5 }, Arrival.overwritten)
+    start = arrivals.count(arrival => arrival == :refused)
+    expect start > 0 and arrivals[start..].starts_with(unguarded)
+    expect arrivals[start + unguarded.size..].all(arrival => arrival == :after_the_save)
   })
 }
 
