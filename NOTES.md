@@ -10,7 +10,7 @@ None.
 4. Every other cell gets the table's nearest rate to what my adviser asked for there.
 5. The order is worked out from the cells in the file, and rounded once. It's never short, and never a whole unit too much.
 6. The file reads back as the map that was made, and a damaged file is refused.
-7. A run that fails never leaves me half a file, and no run overwrites a plan of mine.
+7. A run that fails never leaves me half a file, and `write` never replaces a plan that's at the map's path when it comes to save.
 8. An outline that goes both ways around its inside ground, with its corners at the nearest centimetre, never gives a map.
 9. I'm warned of every hidden zone and of every product that gets nothing, and of no others.
 10. In the saved file, my tramline lies along the middle of a row, or would if the grid reached it, and every cell lies where its rate was worked out for.
@@ -43,6 +43,6 @@ None.
 - A zone is hidden for a product if later zones that rate that product cover more than 99% of its area. Within 0.0001 percentage points of that, it may go either way. The warnings are in the order of the zones, and then of each zone's `rates`.
 - A product gets nothing if every one of its cells in the saved map is zero, whatever the cause. That's said once the map is saved, in the order of `products`.
 - Excluded cells have no say in the choice of the table. Of equally good tables, one with the fewest rates is chosen.
-- `write` replaces a file that's already there only if it's empty or starts with `FRM1` or `FRM2`. So a map that's damaged in those bytes has to be removed by hand. It prints the order after it has saved the map.
+- `write` replaces a file that's already there only if it's empty or starts with `FRM1` or `FRM2`. So a map that's damaged in those bytes has to be removed by hand. It checks the path at the start, and again when the map is ready, so a late refusal follows the plan's warnings. It prints the order after it has saved the map.
 - `write` refuses to save the map to a file or a pipe that it also prints to, such as /dev/stdout. To see the order without keeping a map, name /dev/null.
 - The text map shows an excluded cell like any other that gets zero, since the file doesn't tell them apart.

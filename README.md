@@ -26,7 +26,9 @@ The second prints [examples/wheat.txt](examples/wheat.txt), where the gap is a b
       urea: 20 bags of 25 kg (500 kg)
       potash: 228 kg
 
-The exit code is 1 for a plan or a map that's refused, and 2 for a wrong command line or a file that can't be read or written. `write` replaces an old map, but not a file that holds anything else.
+The exit code is 1 for a plan or a map that's refused, and 2 for a wrong command line or a file that can't be read or written. `write` replaces an old map, but not a file that holds anything else, even one that's put there during the run.
+
+**The limit:** `write` looks at an old map or an empty file for the last time once the new map is on the disk, and then renames that over it. A file that's saved there in the instant between the two is lost. If nothing had the name, there's no such instant, except through a link, for a path in /dev, or on the odd shared folder that can't rename without replacing.
 
 ## The plan
 A plan is JSON, like [examples/wheat.json](examples/wheat.json). Lengths are metres. An outline's may have any number of decimals, but `cell_size` and the tramline's points have to be whole centimetres. Rates are whole kg/ha up to 65,535.
@@ -123,7 +125,7 @@ In an `FRM2` file with cells of size s, count columns c and rows r from 0. Facin
 - Every cell that isn't excluded gets the table's nearest rate to its advice, or the lower of two. No permitted table would misplace less over those cells. So a product gets something if any such cell is advised a whole step, and the maximum allows one. Working out each cell's advice is only tested.
 - The map is made from all of the plan's strips, rates and limits, with none lost or changed. Each coordinate of an outline is taken to its nearest centimetre, with a half going away from zero. With a tramline, each corner is then turned to the nearest millimetre.
 - The grid covers every zone that gives a rate, once its corners are rounded. The file holds that same grid, and the plan's A and B if it has a tramline.
-- Before saving, `write` has checked that the map's path doesn't lead to the plan, and that any file there is empty or starts as a rate map does. It checks before it works out the map, so a file that's put there during the run is overwritten.
+- Before saving, `write` has checked that the map's path doesn't lead to the plan, and that any file there is empty or starts as a rate map does. A file is only replaced by a call that first finds it unchanged, and empty or starting as a map does, unless that call refuses the path, as it does in /dev.
 
 **Proved of the file and the order:**
 - Every map is written in the layout above, and reads back as the same map.
@@ -147,6 +149,7 @@ In an `FRM2` file with cells of size s, count columns c and rows r from 0. Facin
 - That the claims' layout is the one above, against a file of each kind that was worked by hand, and that any flipped bit or lost ending in those files is noticed.
 - The text map with its first line and its legend, the command line and the exit codes.
 - That a crash or a full disk leaves the old file or the new one. On a FAT or exFAT disk, as most memory sticks are, a power cut during the save can lose both.
+- That a file which arrives at any step of a run is kept, but for the limit above, and that the refusal is the same as at the start.
 - That the plan isn't overwritten through a link, and that the map is never mixed with what's printed.
 
 A 400 ha field in 6 m cells, with three products and 200 zones of 200 corners, takes about a second. The largest grid, with 1,000 such zones and 50 strips, takes about 25 seconds. Two kinds of plan take a minute or two: 600 large zones that all overlap each other, and 300 strips that each run the length of the largest grid. Looking for hidden zones is up to half of a run's time, and less if the same zones rate every product. In trials, a slanting tramline added up to a fifth to the long runs, and 0.2 seconds to a 400 ha field. Memory is about 32 MB for each product on the largest grid.

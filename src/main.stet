@@ -12,7 +12,7 @@ import ./report
 
 // All that's ever saved is a file that reads back as a safe map for the plan in the farmer's JSON,
 // and follows its advice.
-claim before io.save(_, saved, _) {
+claim before save_file(_, saved) {
   any plan_file.read(source) returned reading {
     (any io.read(_, _) returned contents { contents == source })
       and plan_file.says(source, reading.plan)
@@ -25,12 +25,12 @@ claim before io.save(_, saved, _) {
 }
 
 // Nothing is saved until the file system has said that it isn't a file that was read.
-claim before io.save(path, _, _) {
+claim before save_file(path, _) {
   every io.read(input, _) returned _ { io.is_same_file(input, path) returned false }
 }
 
 // Nothing is saved over a file until it's been seen to be empty, or to start as a rate map does.
-claim before io.save(path, _, _) {
+claim before save_file(path, _) {
   any io.stat(checked) returned found { checked == path and (found?.size else 0) == 0 }
     or any io.open(opened) returned old_file {
       opened == path and any io.File.read_exact(file, at, _) returned start {
@@ -59,7 +59,7 @@ claim before io.save(path, _, _) {
     }
 }
 
-claim never uses files except [files.read, io.save, io.save_new, Snapshot.replace_if_unchanged]
+claim never uses files except [files.read, save_file]
 
 // Turns an adviser's zones into a fertilizer spreader's rate map.
 data Options { command: Command }
@@ -79,7 +79,7 @@ data WrongPlace { message: Text }
 fn write(plan_path: Path, map_path: Path) {
   // It saves the map, and all that it prints is the order for the cells in that file.
   claim if succeeds {
-    any io.save(path, file, _) returned _ {
+    any save_file(path, file) returned _ {
       any map_file.decode(_) returned map {
         path == map_path and map_file.holds(file, map) and io.printed() == report.order_text(map)
       }
@@ -88,7 +88,7 @@ fn write(plan_path: Path, map_path: Path) {
 
   // Its last warnings are for just the products that get nothing in that file.
   claim if succeeds {
-    any io.save(_, file, _) returned _ {
+    any save_file(_, file) returned _ {
       any map_file.decode(_) returned map {
         map_file.holds(file, map)
           and last warn(lines) returned _
@@ -98,32 +98,38 @@ fn write(plan_path: Path, map_path: Path) {
   }
 
   source = io.read(plan_path)
-  if io.is_same_file(plan_path, map_path) {
-    fail WrongPlace { message: "the map would overwrite the plan" }
-  }
-
+  check_is_not_the_plan(map_path, plan_path)
   reading = plan_file.read(source) catch e {
     fail Refusal { message: "{plan_path.display()}: {e.message}" }
   }
 
-  if is_printed_to(map_path) {
-    fail WrongPlace { message: "the map would be mixed up with what's printed" }
-  }
-
-  if not is_replaceable(map_path) {
-    fail WrongPlace {
-      message: "{map_path.display()}: this isn't a rate map, so it won't be replaced",
-    }
-  }
-
+  check_is_free(map_path)
   warn(reading.warnings)
-  written = save_map(reading.plan, map_path)
+  written = save_map(reading.plan, map_path, plan_path)
   warn(report.warnings(written))
   io.with_stdout(print => print(report.order(written)))
 }
 
 fn warn(warnings: [Text]) {
   for warning in warnings { io.print_error("ratemap: warning: {warning}") }
+}
+
+fn check_is_not_the_plan(path: Path, plan_path: Path) {
+  if io.is_same_file(plan_path, path) {
+    fail WrongPlace { message: "the map would overwrite the plan" }
+  }
+}
+
+fn check_is_free(path: Path) {
+  if is_printed_to(path) {
+    fail WrongPlace { message: "the map would be mixed up with what's printed" }
+  }
+
+  if not is_replaceable(path) { fail not_a_map(path) }
+}
+
+fn not_a_map(path: Path) -> WrongPlace {
+  WrongPlace { message: "{path.display()}: this isn't a rate map, so it won't be replaced" }
 }
 
 // A device such as /dev/null keeps no file, so sharing one does no harm.
@@ -142,9 +148,9 @@ fn is_replaceable(path: Path) -> Bool {
 }
 
 // Returns the map as it reads back from the saved bytes, so the order counts just what was written.
-fn save_map(plan: Plan, path: Path) -> RateMap {
+fn save_map(plan: Plan, path: Path, plan_path: Path) -> RateMap {
   claim if succeeds {
-    any io.save(to, saved, _) returned _ {
+    any save_file(to, saved) returned _ {
       any map_file.decode(bytes) returned map {
         to == path and bytes == saved and map == result and map_file.holds(saved, map)
       }
@@ -157,8 +163,49 @@ fn save_map(plan: Plan, path: Path) -> RateMap {
   // These checks are proved to pass. They're cheap, and a wrong file would be spread on a field.
   written = map_file.decode(file) catch e { panic("the new file can't be read: {e.message}") }
   if written != planned { panic("the new file doesn't read back as it was planned") }
-  io.save(path, file)
+
+  // Planning takes a while, and something else may have been put at the path meanwhile.
+  check_is_not_the_plan(path, plan_path)
+  check_is_free(path)
+  save_file(path, file)
   written
+}
+
+// Writing and syncing take a while too, so if the path changes meanwhile, it's looked at again.
+fn save_file(path: Path, file: [u8]) {
+  claim never uses files except [files.read, io.save, io.save_new, Snapshot.replace_if_unchanged]
+  claim before io.save(to, bytes, _) { to == path and bytes == file }
+  claim before io.save_new(to, bytes, _) { to == path and bytes == file }
+  claim before Snapshot.replace_if_unchanged(_, to, bytes, _) { to == path and bytes == file }
+  claim if succeeds {
+    io.save returned _ or io.save_new returned _ or Snapshot.replace_if_unchanged returned _
+  }
+
+  loop {
+    try_to_save(path, file) catch io.Error(error) {
+      if error.reason is :exists | :changed { continue }
+      fail error
+    }
+
+    return
+  }
+}
+
+fn try_to_save(path: Path, file: [u8]) {
+  if io.stat_no_follow(path) is none {
+    io.save_new(path, file) catch io.Error { reason: :invalid, .. } { io.save(path, file) }
+    return
+  }
+
+  is_file = io.stat(path)?.kind == :file  // Reading a pipe or a device might never end.
+  seen = if is_file { file_changes.snapshot(path) } else { Snapshot { bytes: none } }
+  if seen.bytes is some(bytes) and not bytes.is_empty() and not map_file.starts_as_map(bytes) {
+    fail not_a_map(path)
+  }
+
+  seen.replace_if_unchanged(path, file) catch io.Error { reason: :invalid, .. } {
+    io.save(path, file)
+  }
 }
 
 fn show(path: Path) {
