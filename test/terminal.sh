@@ -1,0 +1,35 @@
+#!/bin/sh
+# A map is never sent to the terminal that `write` prints on.
+set -eu
+
+if ! script -qec true /dev/null < /dev/null > /dev/null 2>&1; then
+  echo "it needs util-linux's script, to make a terminal" > "$SKIP_FILE"
+  exit 0
+fi
+
+cat > plan.json <<'END'
+{"cell_size": 10, "rate_count": 2, "products": [{"name": "urea", "max_rate": 100}],
+ "zones": [{"rates": {"urea": 125}, "outline": [[0, 0], [40, 0], [40, 10], [0, 10]]}],
+ "excluded": []}
+END
+echo "ratemap: the map would be mixed up with what's printed" > refusal
+
+# Runs `write` on a new terminal, with these words after the plan. `printed` gets all that it says.
+write() {
+  : > redirected
+  code=0
+  script -qec "\"\$PROGRAM\" write plan.json $1" /dev/null < /dev/null > screen || code=$?
+  tr -d '\r' < screen | cat - redirected > printed
+}
+
+expect_refusal() {
+  write "$1"
+  if [ "$code" != 2 ] || ! cmp -s printed refusal; then
+    echo "$1: expected a refusal, but got exit code $code: $(cat -v printed)"
+    exit 1
+  fi
+}
+
+for name in /dev/stdout /dev/stderr /dev/tty; do
+  expect_refusal "$name"
+done
