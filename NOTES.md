@@ -44,5 +44,5 @@ None.
 - A product gets nothing if every one of its cells in the saved map is zero, whatever the cause. That's said once the map is saved, in the order of `products`.
 - Excluded cells have no say in the choice of the table. Of equally good tables, one with the fewest rates is chosen.
 - `write` replaces a file that's already there only if it's empty or starts with `FRM1` or `FRM2`. So a map that's damaged in those bytes has to be removed by hand. It checks the path at the start, and again when the map is ready, so a late refusal follows the plan's warnings. It prints the order after it has saved the map.
-- `write` refuses to save the map to a file or a pipe that it also prints to, such as /dev/stdout. To see the order without keeping a map, name /dev/null.
+- `write` refuses to save the map to a file, a pipe or a terminal that it also prints to, such as /dev/stdout. If it prints to any terminal, that rules out /dev/tty, and the terminal that its input is on. To see the order without keeping a map, name /dev/null.
 - The text map shows an excluded cell like any other that gets zero, since the file doesn't tell them apart.

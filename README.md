@@ -150,6 +150,6 @@ In an `FRM2` file with cells of size s, count columns c and rows r from 0. Facin
 - The text map with its first line and its legend, the command line and the exit codes.
 - That a crash or a full disk leaves the old file or the new one. On a FAT or exFAT disk, as most memory sticks are, a power cut during the save can lose both.
 - That a file which arrives at any step of a run is kept, but for the limit above, and that the refusal is the same as at the start.
-- That the plan isn't overwritten through a link, and that the map is never mixed with what's printed.
+- That the plan isn't overwritten through a link, and that the map is never mixed with what's printed, in a file, in a pipe or on a terminal.
 
 A 400 ha field in 6 m cells, with three products and 200 zones of 200 corners, takes about a second. The largest grid, with 1,000 such zones and 50 strips, takes about 25 seconds. Two kinds of plan take a minute or two: 600 large zones that all overlap each other, and 300 strips that each run the length of the largest grid. Looking for hidden zones is up to half of a run's time, and less if the same zones rate every product. In trials, a slanting tramline added up to a fifth to the long runs, and 0.2 seconds to a 400 ha field. Memory is about 32 MB for each product on the largest grid.

@@ -132,11 +132,23 @@ fn not_a_map(path: Path) -> WrongPlace {
   WrongPlace { message: "{path.display()}: this isn't a rate map, so it won't be replaced" }
 }
 
-// A device such as /dev/null keeps no file, so sharing one does no harm.
+// A device such as /dev/null keeps nothing, so sharing one does no harm, unless it's a terminal.
 fn is_printed_to(path: Path) -> Bool {
   found = io.stat(path) else return false
-  found.kind != :char_device
-    and (io.is_same_file(path, "/dev/stdout") or io.is_same_file(path, "/dev/stderr"))
+  if found.kind == :char_device {
+    return (Terminal.is_terminal(:output) or Terminal.is_terminal(:error)) and is_our_terminal(path)
+  }
+
+  io.is_same_file(path, "/dev/stdout") or io.is_same_file(path, "/dev/stderr")
+}
+
+// /dev/tty is a file of its own that leads to the terminal. The output may have been opened by that
+// name, and then only the input still has the terminal's real one.
+fn is_our_terminal(path: Path) -> Bool {
+  io.is_same_file(path, "/dev/tty")
+    or (Terminal.is_terminal(:output) and io.is_same_file(path, "/dev/stdout"))
+    or (Terminal.is_terminal(:error) and io.is_same_file(path, "/dev/stderr"))
+    or (Terminal.is_terminal(:input) and io.is_same_file(path, "/dev/stdin"))
 }
 
 // A map can be made again, even a damaged one, but any other file may be the farmer's only copy.
