@@ -190,6 +190,59 @@ test "the old warnings come first, then hidden zones, and then products" with sc
   })
 }
 
+const protects_nothing = "it's outside the grid, so it protects nothing"
+
+test "a strip that misses the grid gets a warning, even if it's not wholly to one side"
+    with scenarios {
+  brook = `{"name": "brook", "outline": [[30,100],[100,20],[100,100]]}`
+  with_tool(() => {
+    expect write_plan(field_plan([whole_field], [brook]))
+      == warned("  urea: 12 kg\n", ["excluded[0] \"brook\": {protects_nothing}"])
+    expect run_command("show map").stdout.contains("\n1111\n1111\n1111\n")
+  })
+}
+
+test "a strip that has the grid in its hole gets a warning, whatever the others exclude"
+    with scenarios {
+  well = `{"name": "well", "outline": [[2,2],[4,2],[4,4],[2,4]]}`
+  ditch = """
+    \{"name": "ditch", "outline": [[-20,-20],[60,-20],[60,50],[-20,50],[-20,-20],
+                                  [-10,-10],[-10,40],[50,40],[50,-10],[-10,-10]]}
+    """
+
+  with_tool(() => {
+    expect write_plan(field_plan([whole_field], [well, ditch, well]))
+      == warned("  urea: 11 kg\n", ["excluded[1] \"ditch\": {protects_nothing}"])
+  })
+}
+
+test "a strip that misses a turned grid gets a warning" with scenarios {
+  plan = """
+    \{"cell_size": 10, "rate_count": 2, "tramline": [[0,0],[40,30]],
+     "products": [\{"name": "urea", "max_rate": 200}],
+     "zones": [\{"rates": \{"urea": 100}, "outline": [[3.1,-3.3],[34.3,20.1],[16.9,43.3],[-14.3,19.9]]}],
+     "excluded": [\{"name": "pond", "outline": [[-36.0,98.0],[71.0,72.0],[20.0,140.0]]}]}
+    """
+
+  with_tool(() => {
+    expect write_plan(plan)
+      == warned("  urea: 12 kg\n", ["excluded[0] \"pond\": {protects_nothing}"])
+  })
+}
+
+test "a spike protects the cells that it enters, and none that it only runs between"
+    with scenarios {
+  between = `{"outline": [[50,0],[60,0],[50,10],[5,10],[50,10]]}`
+  with_tool(() => {
+    expect write_plan(field_plan([whole_field], [between]))
+      == warned("  urea: 12 kg\n", ["excluded[0]: {protects_nothing}"])
+    expect write_plan(field_plan([whole_field], [between.replace("[5,10]", "[35,9]")]))
+      == warned("  urea: 11 kg\n", [])
+    expect write_plan(field_plan([whole_field], [between.replace("[60,0]", "[60.001,0]")]))
+      == warned("  urea: 4 kg\n", [])
+  })
+}
+
 const beside_brook = """
   \{"cell_size": 24, "rate_count": 4, "tramline": [[0,18],[96,18]],
    "products": [\{"name": "urea", "max_rate": 200, "rate_step": 10}],
