@@ -32,6 +32,12 @@ pub spec fn overlaps(strip: Strip, frame: Frame, column: Position, row: Position
   covers(strip.outline.edges, cell_at(frame, column, row, strip.margin))
 }
 
+pub spec fn is_idle(strip: Strip, frame: Frame) -> Bool {
+  every row in 0..frame.rows {
+    every column in 0..frame.columns { not overlaps(strip, frame, column, row) }
+  }
+}
+
 spec fn covers(edges: [Edge], cell: Cell) -> Bool {
   edges.any(edge => passes_through(edge, cell))
     or edges.sum(edge => turns_around_centre(edge, cell)) != 0

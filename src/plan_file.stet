@@ -4,7 +4,7 @@ part proofs/plan_file
 import json { Json, RawJson }
 import ./advice { Rate, Zone }
 import ./exclusion { Drawing, Spot }
-import ./frame { Strip }
+import ./frame { Frame, Strip }
 import ./geometry { Edge, Metres, Outline, Point }
 import ./grid { Grid }
 import ./hiding
@@ -216,7 +216,8 @@ pub fn read(source: [u8]) -> Reading fails BadPlan {
     message: "the zones are more than {grid.max_cells_across} cells across, which is the most that the file holds",
   }
 
-  strips = read_strips(entry.excluded, area, edit warnings)
+  strips = read_strips(entry.excluded, area)
+  warnings.append(idle_strip_warnings(entry.excluded, strips, area.frame()))
   warn_of_hidden_zones(entry, drawn, edit warnings)
   turned_to: ProofOnly<Tramline?> = proof_only(line)
   jobs = entry.products.map(product => job_for(product, entry.zones, outlines, turned_to))
@@ -267,7 +268,7 @@ fn read_zones(
   outlines
 }
 
-fn read_strips(strips: [StripEntry], area: Grid, edit warnings: List<Text>) -> List<Strip> {
+fn read_strips(strips: [StripEntry], area: Grid) -> List<Strip> {
   claim if succeeds {
     result.size == strips.size
       and every i, strip in strips { is_strip_for(result[i], strip.outline, area) }
@@ -277,15 +278,30 @@ fn read_strips(strips: [StripEntry], area: Grid, edit warnings: List<Text>) -> L
   for index, strip in strips {
     place = label("excluded", index, strip.name)
     outline = tramline.view(read_outline(strip.outline, place), area.tramline())
-    seen = Strip { outline, margin: area.margin(is_rounded(strip.outline)) }
-    if area.frame().is_beside(seen) {
-      warnings.push("{place}: it's outside the grid, so it protects nothing")
-    }
-
-    found.push(seen)
+    found.push(Strip { outline, margin: area.margin(is_rounded(strip.outline)) })
   }
 
   found
+}
+
+fn idle_strip_warnings(entries: [StripEntry], strips: [Strip], frame: Frame) -> List<Text> {
+  require entries.size == strips.size
+
+  // There's a line for each strip that excludes no cell, in order, and for no other.
+  claim result == range_list(0, strips.size)
+    .filter(i => exclusion.is_idle(strips[i], frame))
+    .map(i => idle_strip_warning(i, entries[i].name))
+
+  var lines = List<Text>()
+  for index, strip in strips {
+    if frame.is_beside(strip) { lines.push(idle_strip_warning(index, entries[index].name)) }
+  }
+
+  lines
+}
+
+fn idle_strip_warning(index: Int, name: Text?) -> Text {
+  "{label("excluded", index, name)}: it's outside the grid, so it protects nothing"
 }
 
 fn warn_of_hidden_zones(entry: PlanEntry, outlines: [Outline], edit warnings: List<Text>) {

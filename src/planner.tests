@@ -144,6 +144,11 @@ fn points_json(points: [(Int, Int)], places: decimal.Places) -> Text {
     + "]"
 }
 
+fn Heading.json_field(self) -> Text? {
+  Tramline { a, b } = try @line()
+  `"tramline": ` + "{points_json([(a.east, a.north), (b.east, b.north)], 2)},"
+}
+
 // The corners are in tenths of a millimetre.
 fn check_fine_strip(corners: [(Int, Int)], size: SmallSize, tramline_field: Str = "") {
   source = """
@@ -186,13 +191,56 @@ test "a fine strip protects every cell that it overlaps as it's written, and cos
     (100 * triangle.xs[i / 2] + nudges[i].0, 100 * triangle.ys[i / 2] + nudges[i].1)
   })
 
-  var tramline_field = ""
-  if each(true, false) {
-    Tramline { a, b } = heading.line() else return
-    tramline_field = `"tramline": ` + "{points_json([(a.east, a.north), (b.east, b.north)], 2)},"
+  check_fine_strip(corners, size, each(some(""), heading.json_field()) else return)
+}
+
+type StripShape = plain | spiked | holed
+
+// The corners are in tenths of a millimetre. A spike goes from the first to the tip and back, and a
+// hole is the triangle itself, cut out of a much larger square.
+fn strip_json(triangle: Triangle, shape: StripShape, tip: (Near, Near), nudge: Nudge) -> Text {
+  corners = List.filled_by(4, i => (100 * triangle.xs[i % 3] + nudge, 100 * triangle.ys[i % 3]))
+  more: List<(Int, Int)> = match shape {
+    :plain => []
+    :spiked => [(100 * tip.0, 100 * tip.1), corners[0]]
+    :holed => [(-2000, -2000), (2000, -2000), (2000, 2000), (-2000, 2000), (-2000, -2000)]
   }
 
-  check_fine_strip(corners, size, tramline_field)
+  `{"outline": ` + "{points_json(corners + more, 4)}}"
+}
+
+test "a strip gets a warning exactly if it blocks no cell by itself" (
+  heading: Heading,
+  strips: [(Triangle, StripShape, (Near, Near), Nudge); 2],
+  size: SmallSize,
+) {
+  tramline_field = each(some(""), heading.json_field()) else return
+  is_fine = each(false, true)
+  excluded = strips.map(((triangle, shape, tip, nudge)) => {
+    strip_json(triangle, shape, tip, if is_fine { nudge } else { 0 })
+  })
+
+  source = """
+    \{"cell_size": 0.0{size}, "rate_count": 2, {tramline_field}
+     "products": [\{"name": "N", "max_rate": 100}], "excluded": [{excluded.join(",")}],
+     "zones": [\{"rates": \{"N": 100}, "outline": [[0,0],[0.04,0],[0.04,0.03],[0,0.03]]}]}
+    """
+
+  reading = plan_file.read(source) catch e {
+    expect e.message.starts_with("excluded[") and e.message.contains("]: the outline")
+    return
+  }
+
+  frame = reading.plan.grid.frame()
+  var warnings = List<Text>()
+  for i, strip in reading.plan.strips {
+    rows = List.filled_by(frame.rows, row => exclusion.blocked_cells([strip], frame, row))
+    if not rows.any(row => row.has(true)) {
+      warnings.push("excluded[{i}]: it's outside the grid, so it protects nothing")
+    }
+  }
+
+  expect reading.warnings == warnings
 }
 
 test "a fine strip's spike may be rounded into a sliver" {
