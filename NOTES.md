@@ -18,6 +18,7 @@ None.
 12. No plan is refused just for the number of decimals in an outline.
 13. A plan whose coordinates are all whole centimetres, however they're written, gives the same file, order and warnings as it did before finer ones were accepted.
 14. A strip with finer corners never costs me a cell that's more than 3 cm from it.
+15. I'm warned of every strip that excludes no cell, and of no other.
 
 ## Other rules
 - A cell gets the mean of its zones' rates, weighted by area, with ground outside every zone counted as zero. So a cell that hangs over the field's edge gets less than its zone's rate.
@@ -38,8 +39,8 @@ None.
 - Which outlines are accepted, and which zones are hidden, never depend on the tramline.
 - A coordinate may be in quotes, and is then read just as it would be without them. A tramline's can't then have an exponent.
 - A coordinate has to be within 20,000 km of zero, once it's at the nearest centimetre. A product's name is 1 to 255 bytes with no control characters, and a bag is 1 to 65,535 kg.
-- `write` warns, and goes on, if a zone's advice is above the maximum, or if a strip is wholly to one side of the grid. Warnings of hidden zones come next, and those of products that get nothing come last. `show` gives no warnings.
-- A strip that's near enough to the grid to exclude a cell is never said to be outside it.
+- `write` warns, and goes on, if a zone's advice is above the maximum, and then if a strip excludes no cell. Warnings of hidden zones come next, and those of products that get nothing come last. `show` gives no warnings.
+- A strip isn't warned of if it excludes a cell that gets nothing anyway, such as one that's outside every zone or under another strip.
 - A zone is hidden for a product if later zones that rate that product cover more than 99% of its area. Within 0.0001 percentage points of that, it may go either way. The warnings are in the order of the zones, and then of each zone's `rates`.
 - A product gets nothing if every one of its cells in the saved map is zero, whatever the cause. That's said once the map is saved, in the order of `products`.
 - Excluded cells have no say in the choice of the table. Of equally good tables, one with the fewest rates is chosen.

@@ -89,7 +89,7 @@ A tramline that runs due north, south, east or west is as exact as none. At any 
     ratemap: warning: zones[0] "wet hollow": later zones hide its rate for urea
     ratemap: warning: potash gets nothing on any cell
 
-A zone is hidden if later zones that rate the product cover more than 99% of its area, alone or together. Strips and cells play no part in that. A product gets nothing if all of its cells in the saved map are zero, whatever the cause. Before those lines come any for advice that's above the maximum, and for a strip that's outside the grid. `show` gives no warnings.
+A zone is hidden if later zones that rate the product cover more than 99% of its area, alone or together. Strips and cells play no part in that. A product gets nothing if all of its cells in the saved map are zero, whatever the cause. Before those lines come any for advice that's above the maximum, and then one for each strip that excludes no cell: "it's outside the grid, so it protects nothing". Each strip is judged alone, with its margin and its spikes, so that includes one that bends around the grid or has it in a hole. `show` gives no warnings.
 
 ## The file
 Numbers are big-endian, and unsigned unless it says otherwise.
@@ -132,6 +132,7 @@ In an `FRM2` file with cells of size s, count columns c and rows r from 0. Facin
 - A file is accepted exactly if it holds a map in that layout, with the right checksum, and decoding never panics. A checksum can't notice all possible damage.
 - When `write` succeeds, it has printed just the order for the cells in the file that it saved. When `show` succeeds, its output ends with the order for the cells in the file that it read. When `show` refuses a file, it prints no order.
 - When `write` succeeds, it has made a "gets nothing" warning for each product whose saved cells are all zero, and for no other. Printing those warnings is only tested.
+- The "protects nothing" warnings that are made for a plan's strips are one for each strip that excludes no cell, in order, and no others. Putting them among the other warnings, and printing them, is only tested.
 - Each product's number of bags covers its cells, and one bag fewer wouldn't.
 
 **Where the proofs stop:** they start once the plan's JSON has been read. Reading it into its fields, and splitting a number into its sign, digits and exponent, are only tested. The proofs rely on Stet's own claims about CRC-32 and files. They don't say that a good plan is accepted, or that a run finishes without a panic or running out of memory.

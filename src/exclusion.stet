@@ -77,9 +77,56 @@ fn block(edit blocked: List<Bool>, strip: Strip, frame: Frame, row: Position) {
   for column in 0..frame.columns {
     cell = cell_at(frame, column, row, strip.margin)
     if blocked[column] { continue }
-    blocked[column] = edges.any(edge => passes_through(edge, cell))
-      or edges.sum(edge => turns_around_centre(edge, cell)) != 0
+    blocked[column] = is_blocked(cell, edges)
   }
+}
+
+// Whether the strip overlaps any of the frame's cells.
+pub fn blocks_a_cell(strip: Strip, frame: Frame) -> Bool {
+  claim result == not is_idle(strip, frame)
+
+  blocks_one_of(strip, frame, (0, frame.columns - 1), (0, frame.rows - 1))
+}
+
+// The first and the last of some columns or rows.
+type Span = (Position, Position)
+
+// A strip that misses these cells as a whole misses each of them. One that doesn't may still only
+// have a spike that runs between two, so they're halved until a single cell settles it.
+fn blocks_one_of(strip: Strip, frame: Frame, columns: Span, rows: Span) -> Bool {
+  require columns.0 <= columns.1, rows.0 <= rows.1
+  claim result == any row in rows.0..=rows.1 {
+    any column in columns.0..=columns.1 { overlaps(strip, frame, column, row) }
+  }
+
+  first = cell_at(frame, columns.0, rows.0, strip.margin)
+  last = cell_at(frame, columns.1, rows.1, strip.margin)
+  whole = Cell { ..first, east: last.east, north: last.north }
+  if not is_blocked(whole, strip.outline.edges) {
+    prove every row in rows.0..=rows.1 {
+      every column in columns.0..=columns.1 { not overlaps(strip, frame, column, row) }
+    } by {
+      part_of_clear_cell_is_clear(strip.outline, whole, cell_at(frame, column, row, strip.margin))
+    }
+
+    return false
+  }
+
+  if first == last { return true }
+  if columns.1 - columns.0 > rows.1 - rows.0 {
+    middle = (columns.0 + columns.1) / 2
+    blocks_one_of(strip, frame, (columns.0, middle), rows)
+      or blocks_one_of(strip, frame, (middle + 1, columns.1), rows)
+  } else {
+    middle = (rows.0 + rows.1) / 2
+    blocks_one_of(strip, frame, columns, (rows.0, middle))
+      or blocks_one_of(strip, frame, columns, (middle + 1, rows.1))
+  }
+}
+
+fn is_blocked(cell: Cell, edges: [Edge]) -> Bool {
+  edges.any(edge => passes_through(edge, cell))
+    or edges.sum(edge => turns_around_centre(edge, cell)) != 0
 }
 
 fn reaches_row(edge: Edge, cell: Cell) -> Bool {

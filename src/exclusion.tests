@@ -48,6 +48,16 @@ test "a strip may surround the grid, miss it, or have a bay" {
   expect picture([outline(bay)]) == "#..# #..# #..# ####"
 }
 
+test "a strip that touches the grid blocks no cell, unless it may have been rounded" {
+  frame = Frame { west: 0, south: 0, cell_size: 10, columns: 2, rows: 2 }
+  (x, y) = each((1, 0), (-1, 0), (0, 1), (0, -1))
+  touching = rectangle(20 * x, 20 * y, 20 * x + 20, 20 * y + 20)
+  apart = rectangle(21 * x, 21 * y, 21 * x + 20, 21 * y + 20)
+  expect not blocks_a_cell(Strip { outline: touching }, frame)
+  expect blocks_a_cell(Strip { outline: touching, margin: 1 }, frame)
+  expect not blocks_a_cell(Strip { outline: apart, margin: 1 }, frame)
+}
+
 test "strips that overlap each other don't cancel out" {
   clockwise = outline([(0, 0), (0, 300), (300, 300), (300, 0)])
   expect picture([rectangle(0, 0, 300, 300), clockwise]) == ".... ###. ###. ###."

@@ -19,12 +19,3 @@ pub spec fn Frame.covers(self, outline: Outline) -> Bool {
       and @south <= edge.from.y <= @south + @rows * @cell_size
   }
 }
-
-// Whether the strip is wholly to one side of the grid, as it is if its coordinates were mixed up.
-pub fn Frame.is_beside(self, strip: Strip) -> Bool {
-  Strip { outline, margin } = strip
-  outline.edges.all(edge => edge.east() <= @west - margin)
-    or outline.edges.all(edge => edge.north() <= @south - margin)
-    or outline.edges.all(edge => edge.west() >= @west + @columns * @cell_size + margin)
-    or outline.edges.all(edge => edge.south() >= @south + @rows * @cell_size + margin)
-}

@@ -288,16 +288,18 @@ fn idle_strip_warnings(entries: [StripEntry], strips: [Strip], frame: Frame) -> 
   require entries.size == strips.size
 
   // There's a line for each strip that excludes no cell, in order, and for no other.
-  claim result == range_list(0, strips.size)
-    .filter(i => exclusion.is_idle(strips[i], frame))
-    .map(i => idle_strip_warning(i, entries[i].name))
+  spec idle = range_list(0, strips.size).filter(i => exclusion.is_idle(strips[i], frame))
+  claim result.size == idle.size
+  claim every at, index in idle { result[at] == idle_strip_warning(index, entries[index].name) }
 
-  var lines = List<Text>()
+  var found = List<Size>()
   for index, strip in strips {
-    if frame.is_beside(strip) { lines.push(idle_strip_warning(index, entries[index].name)) }
+    invariant found == range_list(0, index).filter(i => exclusion.is_idle(strips[i], frame))
+
+    if not exclusion.blocks_a_cell(strip, frame) { found.push(index) }
   }
 
-  lines
+  found.map(index => idle_strip_warning(index, entries[index].name))
 }
 
 fn idle_strip_warning(index: Int, name: Text?) -> Text {

@@ -201,3 +201,23 @@ proof fn middle_is_inside(edge: Edge, cell: Cell) {
   stretch_is_between(edge.from.x, edge.to.x, cell.west, cell.east, at.step, 2 * y.length)
   stretch_is_between(edge.from.y, edge.to.y, cell.south, cell.north, at.step, 2 * x.length)
 }
+
+proof fn part_of_clear_cell_is_clear(strip: Outline, whole: Cell, inner: Cell) {
+  require whole.west <= inner.west < inner.east <= whole.east
+  require whole.south <= inner.south < inner.north <= whole.north
+  require not covers(strip.edges, whole)
+  claim not covers(strip.edges, inner)
+
+  prove every edge in strip.edges { not passes_through(edge, inner) } by {
+    edge_in_part_is_in_whole(edge, whole, inner)
+  }
+
+  winding_is_like_centre(strip.edges, centre_of(inner), whole)
+  winding_is_like_centre(strip.edges, centre_of(inner), inner)
+}
+
+proof fn edge_in_part_is_in_whole(edge: Edge, whole: Cell, inner: Cell) {
+  require whole.west <= inner.west < inner.east <= whole.east
+  require whole.south <= inner.south < inner.north <= whole.north
+  claim if passes_through(edge, inner) { passes_through(edge, whole) }
+}
