@@ -79,6 +79,29 @@ test "a slanting border through a cell's centre gives a half, in any column and 
     == (Int(rate) + 1) / 2
 }
 
+type Lean = Int where 0 <= it <= 20_000
+
+test "thousands of slanting slivers still give exactly a half" (
+  column: Column,
+  leans: (Lean, Lean),
+  rate: Odd,
+) {
+  // Together, they fill half of the cell.
+  (size, count) = (65_534, 2000)
+  bottom = column * size + leans.0
+  top = column * size + leans.1
+  var zones = List<(Outline, Rate)>()
+  zones.push((rectangle(0, 0, (column + 1) * size, size), 0))
+  for i in 0..count {
+    (west, east) = (size / 2 * i / count, size / 2 * (i + 1) / count)
+    sliver =
+      outline([(bottom + west, 0), (bottom + east, 0), (top + east, size), (top + west, size)])
+    zones.push((sliver, rate))
+  }
+
+  expect advice_for(zones, size)[0][column] == (Int(rate) + 1) / 2
+}
+
 type Small = Int where 0 <= it <= 12
 type SmallSize = Int where 1 <= it <= 7
 data Triangle { xs: [Small; 3], ys: [Small; 3], rate: u8 }

@@ -1,39 +1,277 @@
-// Goes over some outlines from the south, a band at a time. No edge begins or ends inside a band.
-import ./geometry { Edge, Outline }
+// Goes over some outlines from the south, and cuts their ground into trapezoids, each of which
+// belongs to the latest outline that covers it.
+//
+// The edges that the sweep is passing are kept in order from west to east. A corner or a crossing
+// only ends the trapezoids that it touches, so the work is in step with the number of those. The
+// order is decided in whole numbers, and is exact at the level of every corner.
+import ./geometry { Edge, Outline, Point }
+import ./skip_list { SkipList, Slot, head }
 
-// An edge of the outline with this index.
-pub data Border { edge: Edge, outline: Size }
+// A y that's `part` north of a whole one. Only a crossing has a part, which is from 0 to 1.
+pub data Level { whole: Int, part: F64 = 0.0 }
 
-pub type Sweep {
-  pub readonly y: Int,
-  pub readonly active: List<Border> = [],  // These span the band that ends at y.
-  ahead: List<Border>,                     // The sweep hasn't reached these. The nearest is last.
+// Two edges that run northward.
+pub data Sides { west: Edge, east: Edge }
+
+pub data Trapezoid { sides: Sides, bottom: Level, top: Level, outline: Size }
+
+pub fn Trapezoid.height(self) -> F64 {
+  F64(@top.whole - @bottom.whole) + (@top.part - @bottom.part)
 }
 
-// `south` mustn't be north of any corner.
-pub fn Sweep.new(outlines: [Outline], south: Int) -> Sweep {
+// This is right to a share of the area itself, however thin it is and wherever it lies.
+pub fn Trapezoid.area(self) -> F64 {
+  (@sides.width_at(@bottom) + @sides.width_at(@top)) / 2.0 * @height()
+}
+
+fn Sides.width_at(self, level: Level) -> F64 {
+  (F64(@scaled_width_at(level.whole)) + level.part * F64(@scaled_widening()))
+    / (F64(rise(@west)) * F64(rise(@east)))
+}
+
+// The scale is both edges' rises, which makes it a whole number.
+fn Sides.scaled_width_at(self, y: Int) -> i128 {
+  scaled_x_at(@east, y) * rise(@west) - scaled_x_at(@west, y) * rise(@east)
+}
+
+// How much that grows with each step north.
+fn Sides.scaled_widening(self) -> i128 {
+  i128(run(@east)) * rise(@west) - i128(run(@west)) * rise(@east)
+}
+
+// Returns where the west side passes the east one, if it does before either ends.
+fn Sides.crossing(self) -> Level? {
+  end = min(@west.to.y, @east.to.y)
+  if @west.east() <= @east.west() or @scaled_width_at(end) >= 0 { return none }
+  start = max(@west.from.y, @east.from.y)
+  (width, narrowing) = (@scaled_width_at(start), -@scaled_widening())
+  Level { whole: start + Int(width / narrowing), part: F64(width % narrowing) / F64(narrowing) }
+}
+
+fn scaled_x_at(edge: Edge, y: Int) -> i128 {
+  i128(edge.from.x) * rise(edge) + i128(run(edge)) * (y - edge.from.y)
+}
+
+fn rise(edge: Edge) -> Int { edge.to.y - edge.from.y }
+fn run(edge: Edge) -> Int { edge.to.x - edge.from.x }
+
+// An outline's edge, from its southern end. `turns` is 1 if it's drawn that way, and otherwise -1.
+data Border { edge: Edge, outline: Size, turns: Int }
+
+fn Border.is_west_of(self, point: Point) -> Bool { @edge.side_of(point.x, point.y) < 0 }
+
+data Winding { outline: Size, turns: Int }
+
+// The ground between a border and the next one to the east.
+data Gap {
+  border: Border,
+  since: Level,                  // All that's south of this has been visited.
+  windings: List<Winding> = [],  // The outlines that wind around it, with the latest last.
+  crossing: Level? = none,       // Where the two borders cross.
+}
+
+// It's out of date unless the slot's gap still has this crossing.
+data Crossing { level: Level, slot: Slot }
+
+fn is_earlier(a: Crossing, b: Crossing) -> Bool {
+  if a.level.whole == b.level.whole {
+    a.level.part < b.level.part
+  } else {
+    a.level.whole < b.level.whole
+  }
+}
+
+pub type Sweep {
+  // The borders and the northern ends that it hasn't reached. The nearest is last.
+  ahead: List<Border>,
+  ends: List<Point>,
+  order: SkipList,
+  // There's one for each slot. The head's is west of everything, and its border is never used.
+  gaps: List<Gap>,
+  crossings: Heap<Crossing>,
+  // These two are scratch space, which saves making new lists at every corner.
+  fan: List<Border> = [],
+  windings: List<Winding> = [],
+}
+
+// A trapezoid's `outline` is an index into the shapes.
+pub fn Sweep.new<T>(shapes: [T], outline_of: fn(T) -> read Outline) -> Sweep {
   var ahead = List<Border>()
-  for index, outline in outlines {
-    for edge in outline.edges {
-      if edge.from.y != edge.to.y { ahead.push(Border { edge, outline: index }) }
+  for outline, shape in shapes {
+    for edge in outline_of(shape).edges {
+      if edge.from.y < edge.to.y { ahead.push(Border { edge, outline, turns: 1 }) }
+      if edge.from.y > edge.to.y {
+        ahead.push(Border { edge: Edge { from: edge.to, to: edge.from }, outline, turns: -1 })
+      }
     }
   }
 
-  ahead.sort_by_int(border => -border.edge.south())
-  Sweep { y: south, ahead }
+  var ends = ahead.map(border => border.edge.to)
+  sort_nearest_last(edit ahead, border => border.edge.from)
+  sort_nearest_last(edit ends, end => end)
+  origin = Point { x: 0, y: 0 }
+  outside = Gap {
+    border: Border { edge: Edge { from: origin, to: origin }, outline: 0, turns: 0 },
+    since: Level { whole: 0 },
+  }
+
+  Sweep { ahead, ends, order: SkipList(), gaps: [outside], crossings: Heap() }
 }
 
-// Moves north to the next corner of any outline, or to the limit.
-pub fn Sweep.advance(edit self, limit: Int) {
-  bottom = @y
-  @active.retain(border => border.edge.north() > bottom)
-  while @ahead.last() is some(border) and border.edge.south() <= bottom {
-    @active.push(border)
+// Sorting each level by itself is much quicker than sorting the whole list by x as well.
+fn sort_nearest_last<T: Plain>(edit items: List<T>, point_of: fn(T) -> Point) {
+  items.sort_by_int(item => -point_of(item).y)
+  var first = 0
+  for end in 1..=items.size {
+    if end < items.size and point_of(items[end]).y == point_of(items[first]).y { continue }
+    items[first..end].sort_by_int(item => -point_of(item).x)
+    first = end
+  }
+}
+
+// Moves north to the limit, and visits the trapezoids of all the covered ground that it passes.
+pub fn Sweep.advance(edit self, limit: Int, visit: fn(Trapezoid)) {
+  while @next_corner() is some(first) and first.y < limit {
+    @pass_crossings(first.y, visit)
+    var reached = head
+    while @next_corner() is some(corner) and corner.y == first.y {
+      reached = @pass_corner(corner, @go_east(reached, corner, visit), visit)
+    }
+  }
+
+  @pass_crossings(limit, visit)
+  var slot = head
+  loop {
+    slot = @order.next(slot) else break
+    @cut(slot, Level { whole: limit }, visit)
+  }
+}
+
+fn Sweep.next_corner(self) -> Point? {
+  end = try @ends.last()
+  start = @ahead.last()?.edge.from else return end
+  if (start.y, start.x) < (end.y, end.x) { start } else { end }
+}
+
+fn Sweep.pass_crossings(edit self, limit: Int, visit: fn(Trapezoid)) {
+  while @crossings.peek() is some(next) and next.level.whole < limit {
+    Crossing { level, slot } = copy next
+    @crossings.pop(is_earlier)
+    if @gaps[slot].crossing != level { continue }
+
+    west = @order.previous(slot)
+    east = @order.next(slot) else panic("a gap that has a crossing has two borders")
+    for changed in [west, slot, east] { @cut(changed, level, visit) }
+    (@gaps[slot].border, @gaps[east].border) = (@gaps[east].border, @gaps[slot].border)
+    @wind(slot)
+    swap(edit @gaps[slot].windings, edit @windings)
+    for changed in [west, slot, east] { @watch(changed) }
+  }
+}
+
+// Returns the last slot whose border is west of the corner. An edge that runs due east isn't a
+// border, but it changes each gap that it crosses, so those are mended on the way.
+fn Sweep.go_east(edit self, from: Slot, corner: Point, visit: fn(Trapezoid)) -> Slot {
+  var reached = from
+  while @order.next(reached) is some(slot) and @gaps[slot].border.is_west_of(corner) {
+    @wind(slot)
+    if @windings == @gaps[slot].windings {
+      return @order.last_where(other => @gaps[other].border.is_west_of(corner))
+    }
+
+    @cut(slot, Level { whole: corner.y }, visit)
+    swap(edit @gaps[slot].windings, edit @windings)
+    reached = slot
+  }
+
+  reached
+}
+
+// Takes out the borders that reach the corner, which come just after `west`, and puts in those that
+// go on north from it. Returns the slot of the gap that's east of them.
+fn Sweep.pass_corner(edit self, corner: Point, west: Slot, visit: fn(Trapezoid)) -> Slot {
+  level = Level { whole: corner.y }
+  @cut(west, level, visit)
+  @fan.clear()
+  var last = west, arriving = 0
+  while @order.next(last) is some(slot)
+      and @gaps[slot].border.edge.side_of(corner.x, corner.y) == 0 {
+    @cut(slot, level, visit)
+    @gaps[slot].crossing = none
+    if @gaps[slot].border.edge.to != corner { @fan.push(@gaps[slot].border) }
+    (last, arriving) = (slot, arriving + 1)
+  }
+
+  while @ends.last() == corner { _ = @ends.pop() }
+  while @ahead.last() is some(border) and border.edge.from == corner {
+    @fan.push(border)
     _ = @ahead.pop()
   }
 
-  var top = limit
-  if @ahead.last() is some(border) { top = min(top, border.edge.south()) }
-  for border in @active { top = min(top, border.edge.north()) }
-  @y = top
+  @fan.sort_with((a, b) => Sides { west: a.edge, east: b.edge }.scaled_widening() > 0)
+  last = @lay_fan(west, arriving, level)
+  @watch(west)
+  if last != west { @watch(last) }
+  last
+}
+
+// Puts the fan's borders in place of this many that follow `west`, and returns the last one's slot.
+fn Sweep.lay_fan(edit self, west: Slot, replaced: Int, level: Level) -> Slot {
+  for _ in @fan.size..replaced {
+    @order.remove(@order.next(west) else panic("it was counted"))
+  }
+
+  var slot = west
+  for i in 0..@fan.size {
+    slot = if i < replaced {
+      @order.next(slot) else panic("it was counted")
+    } else {
+      @order.add_after(slot)
+    }
+
+    if slot == @gaps.size { @gaps.push(Gap { border: @fan[i], since: level }) }
+    (@gaps[slot].border, @gaps[slot].since) = (@fan[i], level)
+    @wind(slot)
+    swap(edit @gaps[slot].windings, edit @windings)
+  }
+
+  slot
+}
+
+// Ends the gap's trapezoid at this level, and starts another.
+fn Sweep.cut(edit self, slot: Slot, top: Level, visit: fn(Trapezoid)) {
+  bottom = replace(edit @gaps[slot].since, top)
+  if bottom == top { return }
+  latest = @gaps[slot].windings.last() else return
+  sides = @sides_of(slot) else panic("no outline winds around the ground that's east of them all")
+
+  // Neighbours that share an edge have a gap between them with no ground in it.
+  if sides.west != sides.east {
+    visit(Trapezoid { sides, bottom, top, outline: latest.outline })
+  }
+}
+
+fn Sweep.sides_of(self, slot: Slot) -> Sides? {
+  if slot == head { return none }
+  Sides { west: @gaps[slot].border.edge, east: @gaps[try @order.next(slot)].border.edge }
+}
+
+// Looks for a crossing of the gap's borders, once either has changed.
+fn Sweep.watch(edit self, slot: Slot) {
+  @gaps[slot].crossing = @sides_of(slot)?.crossing()
+  if @gaps[slot].crossing is some(level) { @crossings.push(Crossing { level, slot }, is_earlier) }
+}
+
+// Works out the gap's windings in the scratch list, from those of the gap to its west.
+fn Sweep.wind(edit self, slot: Slot) {
+  Border { outline, turns, .. } = @gaps[slot].border
+  @windings.clear()
+  @windings.extend(@gaps[@order.previous(slot)].windings)
+  at = @windings.partition_point(winding => winding.outline < outline)
+  if @windings.get(at)?.outline != outline {
+    return @windings.insert(at, Winding { outline, turns })
+  }
+
+  @windings[at].turns += turns
+  if @windings[at].turns == 0 { _ = @windings.remove(at) }
 }
