@@ -58,10 +58,11 @@ pub data Reading { plan: Plan, warnings: List<Text> }
 pub data BadPlan { message: Text }
 
 // The plan has all that the JSON says: the tramline, every strip, every limit, and every zone's
-// rates, in order. This names the reader, since `json.means` says nothing of a type with a RawJson.
+// rates, in order.
 pub spec fn says(source: [u8], plan: Plan) -> Bool {
-  entry = json.decode_strict<PlanEntry>(source) catch _ { return false }
-  is_faithful(plan, entry)
+  any entry: PlanEntry {
+    json.means_strictly(json.unmarked(source), entry) and is_faithful(plan, entry)
+  }
 }
 
 spec fn is_faithful(plan: Plan, entry: PlanEntry) -> Bool {

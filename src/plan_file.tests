@@ -91,7 +91,7 @@ test "a value that's out of range, or a misspelled field, is refused" {
   expect refusal("160", "-1").ends_with("must be 0 to 65535")
   expect refusal("160", "160.5").ends_with("must be a whole number")
   expect refusal("2.5", "2.501") == `"cell_size": must have at most 2 digits after the point`
-  expect refusal("4.01", each("null", "true", `"x"`))
+  expect refusal("4.01", each("null", "true", `"x"`, `""`, "[1]", "\{}"))
     == `"zones[1].outline[1][0]": must be a number`
   expect refusal("4.01", each("20000000.01", "-20000000.005", "1e400"))
     .ends_with("must be within 20,000,000 metres of zero")
