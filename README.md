@@ -123,7 +123,7 @@ In an `FRM2` file with cells of size s, count columns c and rows r from 0. Facin
 - No other cell is excluded, unless it's less than 3 cm from a strip with a coordinate that isn't a whole centimetre, or less than 3 mm from any strip when the tramline slants.
 - No cell is above its product's maximum, every cell's rate is a multiple of the step, and no table has more than `rate_count` rates.
 - Every cell that isn't excluded gets the table's nearest rate to its advice, or the lower of two. No permitted table would misplace less over those cells. So a product gets something if any such cell is advised a whole step, and the maximum allows one. Working out each cell's advice is only tested.
-- The map is made from all of the plan's strips, rates and limits, with none lost or changed. Each coordinate of an outline is taken to its nearest centimetre, with a half going away from zero. With a tramline, each corner is then turned to the nearest millimetre.
+- The map is made from all that the plan's text says: every strip, corner, rate and limit, with none lost or changed. Each coordinate of an outline is taken to its nearest centimetre, with a half going away from zero. With a tramline, each corner is then turned to the nearest millimetre.
 - The grid covers every zone that gives a rate, once its corners are rounded. The file holds that same grid, and the plan's A and B if it has a tramline.
 - Before saving, `write` has checked that the map's path doesn't lead to the plan, and that any file there is empty or starts as a rate map does. A file is only replaced by a call that first finds it unchanged, and empty or starting as a map does, unless that call refuses the path, as it does in /dev.
 
@@ -135,7 +135,7 @@ In an `FRM2` file with cells of size s, count columns c and rows r from 0. Facin
 - The "protects nothing" warnings that are made for a plan's strips are one for each strip that excludes no cell, in order, and no others. Putting them among the other warnings, and printing them, is only tested.
 - Each product's number of bags covers its cells, and one bag fewer wouldn't.
 
-**Where the proofs stop:** they start once the plan's JSON has been read. Reading it into its fields, and splitting a number into its sign, digits and exponent, are only tested. The proofs rely on Stet's own claims about CRC-32 and files. They don't say that a good plan is accepted, or that a run finishes without a panic or running out of memory.
+**Where the proofs stop:** splitting a coordinate into its sign, digits and exponent is only tested. The proofs rely on Stet's own claims about JSON, CRC-32 and files. They don't say that a good plan is accepted, or that a run finishes without a panic or running out of memory.
 
 **Also checked on every run:** before `write` saves a file, it decodes the bytes, and stops unless they give exactly the planned map.
 

@@ -2,25 +2,37 @@
 part proofs/numeral
 
 import decimal
-import json { RawJson }
+import json
 import ./geometry { Coordinate, max_coordinate }
 
 // It's exact if the number was a whole centimetre already.
 pub data Rounded { cm: Coordinate, is_exact: Bool }
 
-// A number may be in quotes, as the plan's other lengths may.
-pub fn number_in(value: RawJson) -> json.Number? {
-  if json.unquote(value.text()) is some(text) { return json.Number.of(text) }
-  json.Number.of(value.text())
+// A number as it's written, in quotes or not. A RawJson or a json.Number would keep the digits too,
+// but Stet's claims about what a text means leave out any type that has one of those as a field.
+pub type Numeral { number: json.Number }
+
+pub Numeral is Shown {
+  fn text(self) -> Text { @number.source }
+}
+
+pub Numeral is FromText {
+  is_number = true
+  misfit = "must be a number"
+
+  fn read(text: Str) -> Numeral? {
+    claim if result is some(numeral) { numeral.number.source == text }
+
+    Numeral { number: try json.Number.of(text) }
+  }
 }
 
 // A length of top / bottom centimetres.
 pub spec data Ratio { top: Int, bottom: Int }
 
 // The length that's written, with nothing rounded.
-pub spec fn length_of(value: RawJson) -> Ratio? {
-  number = try number_in(value)
-  written = try decimal.split(number.source)
+pub spec fn length_of(numeral: Numeral) -> Ratio? {
+  written = try decimal.split(numeral.number.source)
   size = length_of_digits(
     written.whole.bytes + written.fraction.bytes,
     written.exponent - written.fraction.size + 2,
@@ -45,15 +57,14 @@ spec fn is_in_reach(length: Ratio) -> Bool {
   -limit < 2 * length.top < limit
 }
 
-// A half goes away from zero. Returns none if it isn't a number, or is too far for a coordinate.
-pub fn round(value: RawJson) -> Rounded? {
-  claim (result is not none) == (length_of(value) is some(length) and is_in_reach(length))
+// A half goes away from zero. Returns none if it's too far for a coordinate.
+pub fn round(numeral: Numeral) -> Rounded? {
+  claim (result is not none) == (length_of(numeral) is some(length) and is_in_reach(length))
   claim if result is some(rounded) {
-    length_of(value) is some(length) and is_rounding(rounded, length)
+    length_of(numeral) is some(length) and is_rounding(rounded, length)
   }
 
-  number = try number_in(value)
-  written = try decimal.split(number.source)
+  written = try decimal.split(numeral.number.source)
   size = try round_digits(written.digits(), written.scale() + 2)
   if written.is_negative { Rounded { ..size, cm: -size.cm } } else { size }
 }

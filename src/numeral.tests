@@ -1,6 +1,5 @@
 fn read(text: Str) -> (Int, Bool)? {
-  value = RawJson.read_json(text) else panic("it's JSON")
-  round(value).map(rounded => (Int(rounded.cm), rounded.is_exact))
+  round(try json.try_decode<Numeral>(text)).map(rounded => (Int(rounded.cm), rounded.is_exact))
 }
 
 test "it goes by the digits, and a half goes away from zero" {

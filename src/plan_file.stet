@@ -1,14 +1,14 @@
 // Reads and checks the farmer's plan, which is JSON. README.md describes its fields.
 part proofs/plan_file
 
-import json { Json, RawJson }
+import json { Json }
 import ./advice { Rate, Zone }
 import ./exclusion { Drawing, Spot }
 import ./frame { Frame, Strip }
 import ./geometry { Edge, Metres, Outline, Point }
 import ./grid { Grid }
 import ./hiding
-import ./numeral { Ratio, Rounded }
+import ./numeral { Numeral, Ratio, Rounded }
 import ./planner { Job, Plan }
 import ./rate_map { BagSize, Product, ProductName, RateMap }
 import ./rate_table { RateCount, RateStep }
@@ -20,9 +20,7 @@ type Position = Metres
 type CellSide = Metres where 0.01 <= it <= 655.35, "must be 0.01 to 655.35 metres"
 
 // An outline's coordinates are kept as they're written, since they may have any number of decimals.
-type Number = RawJson where numeral.number_in(it) is not none, "must be a number"
-
-type Measure = Number
+type Measure = Numeral
   where numeral.round(it) is not none, "must be within 20,000,000 metres of zero"
 
 type Corners = List<(Measure, Measure)>
@@ -207,7 +205,7 @@ spec fn is_fine(strip: [Spot]) -> Bool {
 pub fn read(source: [u8]) -> Reading fails BadPlan {
   claim if succeeds { says(source, result.plan) }
 
-  entry = json.decode_strict<PlanEntry>(source) catch e { fail BadPlan { message: "{e}" } }
+  entry = json.decode_strict<PlanEntry>(source) catch e { fail BadPlan { message: explain(e) } }
   check_products(entry.products)
   var warnings = List<Text>()
   line = entry.tramline.map(points => Tramline { a: site(points[0]), b: site(points[1]) })
@@ -223,6 +221,18 @@ pub fn read(source: [u8]) -> Reading fails BadPlan {
   turned_to: ProofOnly<Tramline?> = proof_only(line)
   jobs = entry.products.map(product => job_for(product, entry.zones, outlines, turned_to))
   Reading { plan: Plan { grid: area, rate_count: entry.rate_count, strips, jobs }, warnings }
+}
+
+// The library reads a Numeral as text, so for `true` or `[1]` it would ask the farmer for a string.
+fn explain(error: json.Error) -> Text {
+  field = error.path.cut('.').1 else ""
+  is_coordinate =
+    field.starts_with("outline[") and (field.ends_with("][0]") or field.ends_with("][1]"))
+  if is_coordinate and error.cause != :not_json and not error.has_own_message() {
+    return "{json.quote(error.path)}: must be a number"
+  }
+
+  "{error}"
 }
 
 fn site(point: (Position, Position)) -> Site { Site { east: point.0.units, north: point.1.units } }
