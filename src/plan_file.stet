@@ -318,11 +318,18 @@ fn idle_strip_warning(index: Int, name: Text?) -> Text {
 }
 
 fn warn_of_hidden_zones(entry: PlanEntry, outlines: [Outline], edit warnings: List<Text>) {
+  // Going zone by zone only fetches each one's rates from memory once.
+  var zones_rating = entry.products.map(_ => List<Int>())
+  for index, zone in entry.zones {
+    for at, product in entry.products {
+      if zone.rates.has(product.name) { zones_rating[at].push(index) }
+    }
+  }
+
   // Products that the same zones rate, as they often do, share one sweep.
   var sweeps = Map<List<Int>, List<Bool>>(), hidden = Set<(Int, Text)>()
-  for product in entry.products {
-    var rated = List.filled_by(entry.zones.size, index => index)
-    rated.retain(index => entry.zones[index].rates.has(product.name))
+  for at, product in entry.products {
+    rated = zones_rating[at]
     found = sweeps.get_or_insert_by(rated, () => hiding.find_hidden(rated.map(i => outlines[i])))
     for i, index in rated {
       if found[i] { _ = hidden.add((index, product.name)) }
