@@ -125,7 +125,7 @@ In an `FRM2` file with cells of size s, count columns c and rows r from 0. Facin
 - Every cell that isn't excluded gets the table's nearest rate to its advice, or the lower of two. No permitted table would misplace less over those cells. So a product gets something if any such cell is advised a whole step, and the maximum allows one. Working out each cell's advice is only tested.
 - The map is made from all that the plan's text says: every strip, corner, rate and limit, with none lost or changed. Each coordinate of an outline is taken to its nearest centimetre, with a half going away from zero. With a tramline, each corner is then turned to the nearest millimetre.
 - The grid covers every zone that gives a rate, once its corners are rounded. The file holds that same grid, and the plan's A and B if it has a tramline.
-- Before saving, `write` has checked that the map's path doesn't lead to the plan, and that any file there is empty or starts as a rate map does. A file is only replaced by a call that first finds it unchanged, and empty or starting as a map does, unless that call refuses the path, as it does in /dev.
+- Before saving, `write` has checked that the map's path doesn't lead to the plan, and that any file there is empty or starts as a rate map does. The save itself either takes a free name, or replaces only an empty file or a map that it finds unchanged. A path that can't be saved in either way, as in /dev, is written directly.
 
 **Proved of the file and the order:**
 - Every map is written in the layout above, and reads back as the same map.
@@ -143,6 +143,7 @@ In an `FRM2` file with cells of size s, count columns c and rows r from 0. Facin
 - Each cell's advice and its rounding, against plain polygon clipping, and for a turned grid against cells laid on the ground with sines and cosines. The advice uses floats.
 - Which plans are accepted or refused, and the other warnings. Outlines that go over their own edges are tested against a flood fill, and those that go both ways against sampling all of their ground.
 - That no plan is refused for its decimals, up to a million of them, and that whole centimetres give the same plan however they're written.
+- That large fields of small, long or nested zones don't take minutes, and that a field gives the same map however it's cut up.
 - Which zones are hidden, against plain polygon clipping, down to slivers of half a square centimetre that cross the largest grid.
 - That the grid is the smallest that starts at the zones' south-west corner, or the smallest block of a tramline's cells.
 - That a tramline changes neither which outlines are accepted nor which zones are hidden.
@@ -153,4 +154,18 @@ In an `FRM2` file with cells of size s, count columns c and rows r from 0. Facin
 - That a file which arrives at any step of a run is kept, but for the limit above, and that the refusal is the same as at the start.
 - That the plan isn't overwritten through a link, and that the map is never mixed with what's printed, in a file, in a pipe or on a terminal.
 
-A 400 ha field in 6 m cells, with three products and 200 zones of 200 corners, takes about a second. The largest grid, with 1,000 such zones and 50 strips, takes about 25 seconds. Two kinds of plan take a minute or two: 600 large zones that all overlap each other, and 300 strips that each run the length of the largest grid. Looking for hidden zones is up to half of a run's time, and less if the same zones rate every product. In trials, a slanting tramline added up to a fifth to the long runs, and 0.2 seconds to a 400 ha field. Memory is about 32 MB for each product on the largest grid.
+## Time and memory
+Where zones only meet their neighbours, the time grows about in step with their number, at any angle. Where they overlap, each crossing of two edges adds to it. These plans have three products, but for the last:
+
+| Plan | Time |
+|-|-|
+| 400 ha in 6 m cells, with 200 zones of 200 corners, with a tramline or without | 0.1 s |
+| 400 ha in 12 m cells, as 443,556 pixels of 3 m | 1.5 s |
+| The same, with a slanting tramline | 4.5 s |
+| 400 ha in 12 m cells, as 166,000 slanting patches of 2 × 12 m | 1 s |
+| The same, with each coordinate up to 5 cm out | 2.5 s |
+| 400 ha in 6 m cells, with 600 large zones that all overlap each other | 2 s |
+| The largest grid, with 1,000 zones of 200 corners and 50 strips | 2 s |
+| The largest grid, with 40 strips that each run its length | 15 s |
+
+Long strips on a large grid are the slow kind of plan: 300 of those take nearly two minutes. Memory is about 32 MB for each product on the largest grid, and 650 MB for the pixels. It also grows with the square of how deep zones are piled on one spot, and is 360 MB for 3,900 that are each inside the last.
