@@ -212,6 +212,7 @@ proof fn part_of_clear_cell_is_clear(strip: Outline, whole: Cell, inner: Cell) {
     edge_in_part_is_in_whole(edge, whole, inner)
   }
 
+  // With no edge inside, the outline winds alike around both centres.
   winding_is_like_centre(strip.edges, centre_of(inner), whole)
   winding_is_like_centre(strip.edges, centre_of(inner), inner)
 }
