@@ -37,6 +37,86 @@ test "the README's example" with scenarios {
   })
 }
 
+test "a table may have more than ten rates, and each product has its own" with scenarios {
+  urea = [50, 50, 50, 75, 100, 100, 100, 100, 150, 150, 220, 220]
+  zones = List.filled_by(12, i => {
+    (west, east) = (20 * i, 20 * i + 20)
+    corners = "[[{west}, 0], [{east}, 0], [{east}, 40], [{west}, 40]]"
+    `{"rates": ` + "\{\"urea\": {urea[i]}, \"lime\": {1000 * (i + 1)}}, \"outline\": {corners}}"
+  })
+
+  plan = """
+    \{"cell_size": 20, "rate_count": 16,
+     "products": [\{"name": "urea", "max_rate": 180, "rate_step": 50, "bag_kg": 600},
+                  \{"name": "lime", "max_rate": 12000, "rate_step": 1000}],
+     "zones": [{zones.join(",")}],
+     "excluded": [\{"name": "well", "outline": [[22, 22], [24, 22], [24, 24], [22, 24]]}]}
+    """
+
+  with_tool(() => {
+    expect write_plan(plan) == warned("  urea: 1 bag of 600 kg (600 kg)\n  lime: 6,160 kg\n", [
+      "zones[10]: 220 kg/ha of urea is capped at 180",
+      "zones[11]: 220 kg/ha of urea is capped at 180",
+    ])
+    expect run_command("show map").stdout == """
+      12 x 2 cells of 20 m, north at the top, south-west corner at (0, 0)
+
+      urea, at most 180 kg/ha
+      1.1122223333
+      111122223333
+        . = 0 kg/ha on 1 cell
+        1 = 50 kg/ha on 7 cells
+        2 = 100 kg/ha on 8 cells
+        3 = 150 kg/ha on 8 cells
+
+      lime, at most 12000 kg/ha
+      1.3456789ABC
+      123456789ABC
+        . = 0 kg/ha on 1 cell
+        1 = 1000 kg/ha on 2 cells
+        2 = 2000 kg/ha on 1 cell
+        3 = 3000 kg/ha on 2 cells
+        4 = 4000 kg/ha on 2 cells
+        5 = 5000 kg/ha on 2 cells
+        6 = 6000 kg/ha on 2 cells
+        7 = 7000 kg/ha on 2 cells
+        8 = 8000 kg/ha on 2 cells
+        9 = 9000 kg/ha on 2 cells
+        A = 10000 kg/ha on 2 cells
+        B = 11000 kg/ha on 2 cells
+        C = 12000 kg/ha on 2 cells
+
+      Order
+        urea: 1 bag of 600 kg (600 kg)
+        lime: 6,160 kg
+
+      """
+  })
+}
+
+test "a cell over the field's edge may get the full rate" with scenarios {
+  plan = """
+    \{"cell_size": 24, "rate_count": 2, "products": [\{"name": "urea", "max_rate": 200}],
+     "zones": [\{"rates": \{"urea": 100},
+                "outline": [["0", "0"], ["96.0", "0"], ["96", "61.004"], ["0", "6.1e1"]]}],
+     "excluded": []}
+    """
+
+  with_tool(() => {
+    expect write_plan(plan) == warned("  urea: 70 kg\n", [])
+    expect run_command("show map").stdout.contains("\n1111\n1111\n1111\n  . = 0 kg/ha on 0 cells")
+    expect run_command("write plan /dev/null") == warned("  urea: 70 kg\n", [])
+  })
+}
+
+test "a product's unknown field is refused" with scenarios {
+  plan = field_plan([whole_field], products: `{"name": "urea", "max_rate": 200, "bag": 25}`)
+  reason = "line 1: the name at column 83 isn't allowed here. Did you mean bag_kg?"
+  with_tool(() => {
+    expect write_plan(plan) == failure(1, "plan: \"products[0]\": {reason}")
+  })
+}
+
 test "a plan that's refused leaves the old map alone" with scenarios {
   with_tool(() => {
     write_file("map", "old")
@@ -60,6 +140,20 @@ test "a strip that goes around and back again is refused" with scenarios {
     reason = "the outline goes around some ground and back again, which leaves that ground out"
     expect run_command("write plan map") == failure(1, "plan: excluded[0]: {reason}")
     expect read_file("map") is none
+  })
+}
+
+test "a ring that's 3 mm wide goes around and back again, once it's rounded" with scenarios {
+  drain = """
+    \{"name": "drain", "outline":
+      [[5, 5], [35, 5], [35, 25], [5, 25], [5, 5],
+       [5.003, 5.003], [5.003, 24.997], [34.997, 24.997], [34.997, 5.003], [5.003, 5.003]]}
+    """
+
+  reason = "the outline goes around some ground and back again, which leaves that ground out"
+  with_tool(() => {
+    expect write_plan(field_plan([whole_field], [drain]))
+      == failure(1, "plan: excluded[0] \"drain\": {reason}")
   })
 }
 
@@ -560,6 +654,24 @@ test "a file is replaced exactly if it's empty or starts as a map does, however 
       expect run == failure(2, "map: this isn't a rate map, so it won't be replaced")
       expect read_file_bytes("map") == was
     }
+  })
+}
+
+test "a file that only starts as a map isn't shown, but is replaced" with scenarios {
+  with_tool(() => {
+    write_file("map", "FRM1 and no more of it")
+    expect run_command("show map")
+      == failure(1, "map: the file is damaged or incomplete, since its checksum is wrong")
+    expect write_plan(field_plan([whole_field])) == warned("  urea: 12 kg\n", [])
+  })
+}
+
+test "a bad plan is refused after a path that leads to it, and before any other" with scenarios {
+  with_tool(() => {
+    write_file("bad", small.replace("[1, 2]", "[2, 1]"))
+    expect run_command("write bad bad") == failure(2, "the map would overwrite the plan")
+    expect run_command("write bad small")
+      == failure(1, `bad: excluded[0] "ditch": the outline has no area`)
   })
 }
 
