@@ -1,206 +1,26 @@
-// Reads and checks the farmer's plan, which is JSON. README.md describes its fields.
-part proofs/plan_file
+// Reads and checks the farmer's plan, which is JSON.
+part plan_meaning, strip_guarantees, proofs/strip_guarantees
 
-import json { Json }
-import ./advice { Rate, Zone }
+import json
+import ./advice { Zone }
 import ./exclusion { Drawing, Spot }
 import ./frame { Frame, Strip }
-import ./geometry { Edge, Metres, Outline, Point }
+import ./geometry { Edge, Outline }
 import ./grid { Grid }
 import ./hiding
-import ./numeral { Numeral, Ratio, Rounded }
+import ./numeral { Ratio, Rounded }
+import ./plan_entry {
+  Corners, Measure, PlanEntry, Position, ProductEntry, StripEntry, TramlineEntry, ZoneEntry,
+  is_rounded, label, nearest_point, rounded,
+}
 import ./planner { Job, Plan }
-import ./rate_map { BagSize, Product, ProductName, RateMap }
-import ./rate_table { RateCount, RateStep }
+import ./rate_map { Product, RateMap }
 import ./tramline { Site, Tramline }
-
-type Position = Metres
-  where -20_000_000 <= it <= 20_000_000, "must be within 20,000,000 metres of zero"
-
-type CellSide = Metres where 0.01 <= it <= 655.35, "must be 0.01 to 655.35 metres"
-
-// An outline's coordinates are kept as they're written, since they may have any number of decimals.
-type Measure = Numeral
-  where numeral.round(it) is not none, "must be within 20,000,000 metres of zero"
-
-type Corners = List<(Measure, Measure)>
-
-type TramlineEntry = List<(Position, Position)>
-  where it.size == 2 and it[0] != it[1], "must be two different points"
-
-// `excluded` has no default, so that a plan can't leave its strips out by accident.
-data PlanEntry {
-  cell_size: CellSide,
-  rate_count: RateCount,
-  tramline: TramlineEntry?,
-  products: List<ProductEntry>,
-  zones: List<ZoneEntry>,
-  excluded: List<StripEntry>,
-}
-
-PlanEntry is Json { null_is_none = false }
-
-data ProductEntry {
-  name: ProductName,
-  max_rate: Rate,
-  rate_step: RateStep = 1,
-  bag_kg: BagSize = 1,
-}
-
-data ZoneEntry { name: Text?, rates: Map<Text, Rate>, outline: Corners }
-data StripEntry { name: Text?, outline: Corners }
 
 // A plan, and what looks wrong in it but doesn't stop it from being used.
 pub data Reading { plan: Plan, warnings: List<Text> }
 
 pub data BadPlan { message: Text }
-
-// The plan has all that the JSON says: the tramline, every strip, every limit, and every zone's
-// rates, in order.
-pub spec fn says(source: [u8], plan: Plan) -> Bool {
-  any entry: PlanEntry {
-    json.means_strictly(json.unmarked(source), entry) and is_faithful(plan, entry)
-  }
-}
-
-spec fn is_faithful(plan: Plan, entry: PlanEntry) -> Bool {
-  line = plan.grid.tramline()
-  plan.grid.cell_size == entry.cell_size.units
-    and is_given(line, entry.tramline)
-    and plan.rate_count == entry.rate_count
-    and plan.strips.size == entry.excluded.size
-    and (every i, strip in entry.excluded {
-      is_strip_for(plan.strips[i], strip.outline, plan.grid)
-    })
-    and plan.jobs.size == entry.products.size
-    and (every i, product in entry.products {
-      is_job_for(plan.jobs[i], product, entry.zones, line)
-    })
-    and (every job in plan.jobs {
-      every zone in job.zones { plan.grid.frame().covers(zone.outline) }
-    })
-}
-
-spec fn is_given(found: Tramline?, entry: TramlineEntry?) -> Bool {
-  points = entry else return found is none
-  found is some(line)
-    and (line.a.east, line.a.north) == (points[0].0.units, points[0].1.units)
-    and (line.b.east, line.b.north) == (points[1].0.units, points[1].1.units)
-}
-
-spec fn is_job_for(job: Job, product: ProductEntry, zones: [ZoneEntry], line: Tramline?) -> Bool {
-  rated = zones.filter(zone => zone.rates.has(product.name))
-  job.product.name == product.name
-    and job.product.max_rate == product.max_rate
-    and job.product.bag_kg == product.bag_kg
-    and job.rate_step == product.rate_step
-    and job.zones.size == rated.size
-    and every i, zone in rated {
-      zone.rates.get(product.name) == job.zones[i].rate
-        and is_seen(job.zones[i].outline, zone.outline, line)
-    }
-}
-
-spec fn is_strip_for(strip: Strip, corners: [(Measure, Measure)], area: Grid) -> Bool {
-  is_seen(strip.outline, corners, area.tramline())
-    and strip.margin == area.margin(any corner in corners { not is_whole(corner) })
-}
-
-spec fn is_whole(corner: (Measure, Measure)) -> Bool {
-  rounded(corner.0).is_exact and rounded(corner.1).is_exact
-}
-
-spec fn is_seen(outline: Outline, corners: [(Measure, Measure)], line: Tramline?) -> Bool {
-  tramline.is_view(outline.edges, drawn_edges(corners), line)
-}
-
-spec fn is_drawn(outline: Outline, corners: [(Measure, Measure)]) -> Bool {
-  outline.edges == drawn_edges(corners)
-}
-
-spec fn drawn_edges(corners: [(Measure, Measure)]) -> [Edge] {
-  geometry.edges_of(corners.map(corner => nearest_point(corner)))
-}
-
-// The spots are just where the JSON's digits put the corners, as fractions with this scale.
-spec fn are_written(spots: [Spot], corners: [(Measure, Measure)], scale: Int) -> Bool {
-  scale > 0 and spots.size == corners.size and every i, spot in spots {
-    spot.scale == scale
-      and is_length(spot.x, scale, corners[i].0)
-      and is_length(spot.y, scale, corners[i].1)
-  }
-}
-
-spec fn is_length(n: Int, scale: Int, measure: Measure) -> Bool {
-  numeral.length_of(measure) is some(length) and n * length.bottom == length.top * scale
-}
-
-// The harm, from one end to the other: fertilizer on a cell of the map that shares some ground with
-// a strip as the JSON writes it, or has a point of its outline inside.
-pub proof fn strips_get_nothing(
-  entry: PlanEntry,
-  plan: Plan,
-  map: RateMap,
-  index: Size,
-  strip: [Spot],
-  spot: Spot,
-  column: Size,
-  row: Size,
-) {
-  require is_faithful(plan, entry), planner.is_safe(map, plan)
-  require index < entry.excluded.size, are_written(strip, entry.excluded[index].outline, spot.scale)
-  require column < map.grid.columns, row < map.grid.rows
-  require exclusion.is_crossed(strip, map.grid, column, row, 0)
-    or (exclusion.is_wound_around(spot, strip)
-      and exclusion.lies_in(spot, map.grid, column, row, 0))
-  claim every layer in map.layers { layer.rates[layer.rows[row][column]] == 0 }
-
-  spec corners = entry.excluded[index].outline
-  spec drawn = drawing(strip, corners, spot.scale)
-  strip_is_seen(plan.strips[index], strip, corners, spot.scale, map.grid)
-  if exclusion.is_crossed(strip, map.grid, column, row, 0) {
-    exclusion.no_drawn_sliver_is_missed(plan.strips[index], drawn, map.grid, column, row)
-  } else {
-    exclusion.no_drawn_ground_is_missed(plan.strips[index], drawn, spot, map.grid, column, row)
-  }
-}
-
-// The opposite harm: a strip excludes a cell that's far from where the JSON writes it. Only a strip
-// that has a coordinate between two centimetres gets the wider allowance.
-pub proof fn strips_cost_no_clear_cell(
-  entry: PlanEntry,
-  plan: Plan,
-  index: Size,
-  strip: [Spot],
-  spot: Spot,
-  column: Size,
-  row: Size,
-) {
-  require is_faithful(plan, entry)
-  require index < entry.excluded.size, are_written(strip, entry.excluded[index].outline, spot.scale)
-  require column < plan.grid.columns, row < plan.grid.rows
-  require exclusion.overlaps(plan.strips[index], plan.grid.frame(), column, row)
-  require exclusion.lies_in(spot, plan.grid, column, row, 0)
-  claim exclusion.is_wound_around(spot, strip)
-    or exclusion.is_crossed(
-      strip,
-      plan.grid,
-      column,
-      row,
-      exclusion.allowance(plan.grid, is_fine(strip)),
-    )
-
-  spec corners = entry.excluded[index].outline
-  spec drawn = drawing(strip, corners, spot.scale)
-  strip_is_seen(plan.strips[index], strip, corners, spot.scale, plan.grid)
-  exclusion.no_clear_cell_is_lost(plan.strips[index], drawn, spot, plan.grid, column, row)
-}
-
-spec fn is_fine(strip: [Spot]) -> Bool {
-  any spot in strip {
-    spot.scale > 0 and (spot.x % spot.scale != 0 or spot.y % spot.scale != 0)
-  }
-}
 
 pub fn read(source: [u8]) -> Reading fails BadPlan {
   claim if succeeds { says(source, result.plan) }
@@ -372,18 +192,4 @@ fn read_outline(corners: Corners, place: Str) -> Outline {
   Outline(corners.map(corner => nearest_point(corner))) catch problem {
     fail BadPlan { message: "{place}: {problem.message}" }
   }
-}
-
-fn nearest_point(corner: (Measure, Measure)) -> Point {
-  Point { x: rounded(corner.0).cm, y: rounded(corner.1).cm }
-}
-
-fn is_rounded(corners: [(Measure, Measure)]) -> Bool {
-  corners.any(((x, y)) => not rounded(x).is_exact or not rounded(y).is_exact)
-}
-
-fn rounded(measure: Measure) -> Rounded { numeral.round(measure) else panic("its type says so") }
-
-fn label(list: Str, index: Int, name: Text?) -> Text {
-  if name is some(given) { "{list}[{index}] {json.quote(given)}" } else { "{list}[{index}]" }
 }
