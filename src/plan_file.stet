@@ -4,15 +4,15 @@ part plan_meaning, strip_guarantees, proofs/strip_guarantees
 import json
 import ./advice { Zone }
 import ./exclusion { Drawing, Spot }
-import ./frame { Frame, Strip }
+import ./frame { Strip }
 import ./geometry { Edge, Outline }
 import ./grid { Grid }
-import ./hiding
 import ./numeral { Ratio, Rounded }
 import ./plan_entry {
   Corners, Measure, PlanEntry, Position, ProductEntry, StripEntry, TramlineEntry, ZoneEntry,
   is_rounded, label, nearest_point, rounded,
 }
+import ./plan_warnings
 import ./planner { Job, Plan }
 import ./rate_map { Product, RateMap }
 import ./tramline { Site, Tramline }
@@ -27,17 +27,15 @@ pub fn read(source: [u8]) -> Reading fails BadPlan {
 
   entry = json.decode_strict<PlanEntry>(source) catch e { fail BadPlan { message: explain(e) } }
   check_products(entry.products)
-  var warnings = List<Text>()
   line = entry.tramline.map(points => Tramline { a: site(points[0]), b: site(points[1]) })
-  drawn = read_zones(entry.zones, entry.products, edit warnings)
+  drawn = read_zones(entry.zones, entry.products)
   outlines = drawn.map(outline => tramline.view(outline, line))
   area = Grid.covering(outlines, entry.cell_size.units, line) else fail BadPlan {
     message: "the zones are more than {grid.max_cells_across} cells across, which is the most that the file holds",
   }
 
   strips = read_strips(entry.excluded, area)
-  warnings.append(idle_strip_warnings(entry.excluded, strips, area.frame()))
-  warn_of_hidden_zones(entry, drawn, edit warnings)
+  warnings = plan_warnings.find(entry, drawn, strips, area.frame())
   turned_to: ProofOnly<Tramline?> = proof_only(line)
   jobs = entry.products.map(product => job_for(product, entry.zones, outlines, turned_to))
   Reading { plan: Plan { grid: area, rate_count: entry.rate_count, strips, jobs }, warnings }
@@ -70,11 +68,7 @@ fn check_products(products: [ProductEntry]) {
 }
 
 // Returns each zone's outline, and checks its rates.
-fn read_zones(
-  zones: [ZoneEntry],
-  products: [ProductEntry],
-  edit warnings: List<Text>,
-) -> List<Outline> {
+fn read_zones(zones: [ZoneEntry], products: [ProductEntry]) -> List<Outline> {
   claim if succeeds {
     result.size == zones.size and every i, zone in zones { is_drawn(result[i], zone.outline) }
   }
@@ -87,11 +81,9 @@ fn read_zones(
   for index, zone in zones {
     place = label("zones", index, zone.name)
     outlines.push(read_outline(zone.outline, place))
-    for name, rate in zone.rates {
-      product = products.first_where(product => product.name == name)
-        else fail BadPlan { message: "{place}: {json.quote(name)} isn't among the products" }
-      if rate > product.max_rate {
-        warnings.push("{place}: {rate} kg/ha of {name} is capped at {product.max_rate}")
+    for name, _ in zone.rates {
+      if not products.any(product => product.name == name) {
+        fail BadPlan { message: "{place}: {json.quote(name)} isn't among the products" }
       }
     }
   }
@@ -113,56 +105,6 @@ fn read_strips(strips: [StripEntry], area: Grid) -> List<Strip> {
   }
 
   found
-}
-
-fn idle_strip_warnings(entries: [StripEntry], strips: [Strip], frame: Frame) -> List<Text> {
-  require entries.size == strips.size
-
-  // There's a line for each strip that excludes no cell, in order, and for no other.
-  spec idle = range_list(0, strips.size).filter(i => exclusion.is_idle(strips[i], frame))
-  claim result.size == idle.size
-  claim every at, index in idle { result[at] == idle_strip_warning(index, entries[index].name) }
-
-  var found = List<Size>()
-  for index, strip in strips {
-    invariant found == range_list(0, index).filter(i => exclusion.is_idle(strips[i], frame))
-
-    if not exclusion.blocks_a_cell(strip, frame) { found.push(index) }
-  }
-
-  found.map(index => idle_strip_warning(index, entries[index].name))
-}
-
-fn idle_strip_warning(index: Int, name: Text?) -> Text {
-  "{label("excluded", index, name)}: it's outside the grid, so it protects nothing"
-}
-
-fn warn_of_hidden_zones(entry: PlanEntry, outlines: [Outline], edit warnings: List<Text>) {
-  // Going zone by zone only fetches each one's rates from memory once.
-  var zones_rating = entry.products.map(_ => List<Int>())
-  for index, zone in entry.zones {
-    for at, product in entry.products {
-      if zone.rates.has(product.name) { zones_rating[at].push(index) }
-    }
-  }
-
-  // Products that the same zones rate, as they often do, share one sweep.
-  var sweeps = Map<List<Int>, List<Bool>>(), hidden = Set<(Int, Text)>()
-  for at, product in entry.products {
-    rated = zones_rating[at]
-    found = sweeps.get_or_insert_by(rated, () => hiding.find_hidden(rated.map(i => outlines[i])))
-    for i, index in rated {
-      if found[i] { _ = hidden.add((index, product.name)) }
-    }
-  }
-
-  for index, zone in entry.zones {
-    for name, _ in zone.rates {
-      if hidden.has((index, name)) {
-        warnings.push("{label("zones", index, zone.name)}: later zones hide its rate for {name}")
-      }
-    }
-  }
 }
 
 fn job_for(
