@@ -6,7 +6,7 @@
 // cells. These areas are floats, and no safety rule depends on them.
 import ./frame { Frame }
 import ./geometry { Edge, Outline }
-import ./sweep { Level, Sweep, Trapezoid }
+import ./sweep { Northing, Sweep, Trapezoid }
 
 pub type Rate = u16  // Whole kilograms per hectare.
 
@@ -39,8 +39,8 @@ pub fn advised_rates(zones: [Zone], frame: Frame) -> List<List<Rate>> {
   rows
 }
 
-fn x_at(edge: Edge, level: Level, west: Int) -> F64 {
-  share = (F64(level.whole - edge.from.y) + level.part) / F64(edge.to.y - edge.from.y)
+fn x_at(edge: Edge, northing: Northing, west: Int) -> F64 {
+  share = (F64(northing.whole - edge.from.y) + northing.part) / F64(edge.to.y - edge.from.y)
   F64(edge.from.x - west) + share * F64(edge.to.x - edge.from.x)
 }
 

@@ -2,12 +2,12 @@ import ./grid { Grid }
 import ./shapes { outline, rectangle }
 
 fn frame_for(outlines: [Outline], cell_size: Int) -> Frame? {
-  Grid.covering(outlines, cell_size).map(area => area.frame())
+  Grid.covering(outlines, cell_size).map(grid => grid.frame())
 }
 
 fn advice_for(zones: [(Outline, Rate)], cell_size: Int = 100) -> List<List<Rate>> {
-  area = frame_for(zones.map(zone => zone.0), cell_size) else panic("the zones fit a grid")
-  advised_rates(zones.map(((outline, rate)) => Zone { outline, rate }), area)
+  frame = frame_for(zones.map(zone => zone.0), cell_size) else panic("the zones fit a grid")
+  advised_rates(zones.map(((outline, rate)) => Zone { outline, rate }), frame)
 }
 
 test "a cell gets the mean of its zones, weighted by area" {
@@ -130,10 +130,10 @@ test "overlapping triangles agree with plain clipping" (
   size: SmallSize,
 ) {
   zones = zones_of(triangles)
-  area = frame_for(zones.map(zone => zone.outline), size) else return
-  for row, rates in advised_rates(zones, area) {
+  frame = frame_for(zones.map(zone => zone.outline), size) else return
+  for row, rates in advised_rates(zones, frame) {
     for column, rate in rates {
-      cell = shapes.square(area.west + column * size, area.south + row * size, size)
+      cell = shapes.square(frame.west + column * size, frame.south + row * size, size)
       expect (plain_total(zones, cell) / F64(size * size) - F64(rate)).abs() < 0.500001
     }
   }
@@ -147,10 +147,10 @@ test "overlapping triangles at low rates round just as plain clipping does" (
   size: SmallSize,
 ) {
   zones = zones_of(triangles).map(zone => Zone { ..zone, rate: zone.rate / 200 })
-  area = frame_for(zones.map(zone => zone.outline), size) else return
-  for row, rates in advised_rates(zones, area) {
+  frame = frame_for(zones.map(zone => zone.outline), size) else return
+  for row, rates in advised_rates(zones, frame) {
     for column, rate in rates {
-      cell = shapes.square(area.west + column * size, area.south + row * size, size)
+      cell = shapes.square(frame.west + column * size, frame.south + row * size, size)
       expect F64(rate) == plain_rounded(plain_total(zones, cell) / F64(size * size))
     }
   }
@@ -158,10 +158,11 @@ test "overlapping triangles at low rates round just as plain clipping does" (
 
 test "a zone with bays agrees with plain clipping" (reaches: [shapes.Reach; 8], size: SmallSize) {
   star = shapes.star(reaches)
-  area = frame_for([star], size) else panic("it's small")
-  for row, rates in advised_rates([Zone { outline: star, rate: 60_000 }], area) {
+  frame = frame_for([star], size) else panic("it's small")
+  for row, rates in advised_rates([Zone { outline: star, rate: 60_000 }], frame) {
     for column, rate in rates {
-      shared = shapes.area_in_square(star, area.west + column * size, area.south + row * size, size)
+      shared =
+        shapes.area_in_square(star, frame.west + column * size, frame.south + row * size, size)
       expect (60_000.0 * shared / F64(size * size) - F64(rate)).abs() < 0.500001
     }
   }

@@ -7,14 +7,16 @@ part on_ground, proofs/exclusion, proofs/on_ground, proofs/tracing
 import ./frame { Frame, Margin, Strip }
 import ./geometry { Edge, Outline, Point }
 import ./grid { Grid }
-import ./tramline { Tramline, ahead, doubt, fine, is_less, is_more, left, length_of, square_of }
+import ./tramline {
+  Tramline, ahead, doubt, length_scale, is_less, is_more, left, length_of, square_of,
+}
 
-type Position = Int where 0 <= it < grid.max_cells_across
+type ColumnOrRow = Int where 0 <= it < grid.max_cells_across
 
 data Cell { west: Int, south: Int, east: Int, north: Int }
 
 // The cell with a strip's margin around it, so that a rounded corner can't hide a sliver.
-fn cell_at(frame: Frame, column: Position, row: Position, margin: Margin) -> Cell {
+fn cell_at(frame: Frame, column: ColumnOrRow, row: ColumnOrRow, margin: Margin) -> Cell {
   // The claims below rely on this function to put each cell where the spreader will.
   claim result.west - frame.west == column * frame.cell_size - margin
   claim result.east - frame.west == (column + 1) * frame.cell_size + margin
@@ -28,7 +30,7 @@ fn cell_at(frame: Frame, column: Position, row: Position, margin: Margin) -> Cel
 }
 
 // The rule, for one cell and every edge of one strip.
-pub spec fn overlaps(strip: Strip, frame: Frame, column: Position, row: Position) -> Bool {
+pub spec fn overlaps(strip: Strip, frame: Frame, column: ColumnOrRow, row: ColumnOrRow) -> Bool {
   covers(strip.outline.edges, cell_at(frame, column, row, strip.margin))
 }
 
@@ -44,7 +46,7 @@ spec fn covers(edges: [Edge], cell: Cell) -> Bool {
 }
 
 // Returns, for each cell of the row, whether it overlaps any of the strips.
-pub fn blocked_cells(strips: [Strip], frame: Frame, row: Position) -> List<Bool> {
+pub fn blocked_cells(strips: [Strip], frame: Frame, row: ColumnOrRow) -> List<Bool> {
   claim result.size == frame.columns
   claim every column in 0..frame.columns {
     result[column] == any strip in strips { overlaps(strip, frame, column, row) }
@@ -56,7 +58,7 @@ pub fn blocked_cells(strips: [Strip], frame: Frame, row: Position) -> List<Bool>
   blocked
 }
 
-fn block(edit blocked: List<Bool>, strip: Strip, frame: Frame, row: Position) {
+fn block(edit blocked: List<Bool>, strip: Strip, frame: Frame, row: ColumnOrRow) {
   require blocked.size == frame.columns
   claim blocked.size == frame.columns
   claim every column in 0..frame.columns {
@@ -89,7 +91,7 @@ pub fn blocks_a_cell(strip: Strip, frame: Frame) -> Bool {
 }
 
 // The first and the last of some columns or rows.
-type Span = (Position, Position)
+type Span = (ColumnOrRow, ColumnOrRow)
 
 // A strip that misses these cells as a whole misses each of them. One that doesn't may still only
 // have a spike that runs between two, so they're halved until a single cell settles it.
@@ -176,8 +178,8 @@ pub proof fn no_sliver_is_missed(
   step: Int,
   steps: Int,
   frame: Frame,
-  column: Position,
-  row: Position,
+  column: ColumnOrRow,
+  row: ColumnOrRow,
 ) {
   require strip.outline.edges.has(edge), 0 <= step <= steps
   require is_inside(edge, step, steps, cell_at(frame, column, row, strip.margin))
@@ -231,8 +233,8 @@ pub proof fn no_ground_is_missed(
   strip: Strip,
   spot: Spot,
   frame: Frame,
-  column: Position,
-  row: Position,
+  column: ColumnOrRow,
+  row: ColumnOrRow,
 ) {
   require is_in_strip(spot, strip.outline),
     is_in_cell(spot, cell_at(frame, column, row, strip.margin))
@@ -247,7 +249,7 @@ pub proof fn no_ground_is_missed(
 pub spec data Fraction { step: Int, steps: Int }
 
 // The opposite harm: a cell goes without, though no part of it is on the outline or in the strip.
-pub proof fn no_cell_is_lost(strip: Strip, frame: Frame, column: Position, row: Position) {
+pub proof fn no_cell_is_lost(strip: Strip, frame: Frame, column: ColumnOrRow, row: ColumnOrRow) {
   spec cell = cell_at(frame, column, row, strip.margin)
 
   require overlaps(strip, frame, column, row)

@@ -165,9 +165,9 @@ test "a cell is blocked exactly if clipping the strip to it leaves some area" (
   cell_size: SmallSize,
 ) {
   strip = outline(List.filled_by(3, i => (Int(xs[i]), Int(ys[i])))) catch _ { return }
-  area = Frame { west: -1, south: 1, cell_size, columns: 6, rows: 5 }
-  for row in 0..area.rows {
-    for column, is_blocked in blocked_cells([Strip { outline: strip }], area, row) {
+  frame = Frame { west: -1, south: 1, cell_size, columns: 6, rows: 5 }
+  for row in 0..frame.rows {
+    for column, is_blocked in blocked_cells([Strip { outline: strip }], frame, row) {
       cell = shapes.square(column * cell_size - 1, row * cell_size + 1, cell_size)
       expect is_blocked == (shapes.ring_area(shapes.clip_to_convex(cell, strip)) > 1e-9)
     }
@@ -176,9 +176,9 @@ test "a cell is blocked exactly if clipping the strip to it leaves some area" (
 
 test "a strip with bays agrees with clipping too" (reaches: [shapes.Reach; 8], size: SmallSize) {
   strip = shapes.star(reaches)
-  area = Frame { west: 0, south: 0, cell_size: size, columns: 20 / size, rows: 20 / size }
-  for row in 0..area.rows {
-    for column, is_blocked in blocked_cells([Strip { outline: strip }], area, row) {
+  frame = Frame { west: 0, south: 0, cell_size: size, columns: 20 / size, rows: 20 / size }
+  for row in 0..frame.rows {
+    for column, is_blocked in blocked_cells([Strip { outline: strip }], frame, row) {
       expect is_blocked == (shapes.area_in_square(strip, column * size, row * size, size) > 1e-9)
     }
   }

@@ -508,7 +508,7 @@ const turned_export = """
                                              [113.58841, 233.09377], [110.29066, 232.51948]]}]}
   """
 
-test "fine outlines work with a tramline" with scenarios {
+test "outlines with many decimals work with a tramline" with scenarios {
   picture = """
     3 x 2 cells of 20 m, tramline from (100, 200) to (140, 230) running left to right, bottom left corner at (106, 192)
 
@@ -600,7 +600,8 @@ test "a yield monitor's patches may overlap by a few centimetres" with scenarios
   expect_map(plan, picture, "  urea: 8 kg\n")
 }
 
-test "a fine tramline is refused, and so is a zone that's rounded to nothing" with scenarios {
+test "a tramline between centimetres is refused, and so is a zone that's rounded to nothing"
+    with scenarios {
   scrap = """
     \{"name": "scrap", "rates": \{"potash": 90},
      "outline": [[5, 10.001], [30, 10.001], [30, 10.004], [5, 10.004]]}
@@ -617,10 +618,10 @@ test "a fine tramline is refused, and so is a zone that's rounded to nothing" wi
 
 test "a strip that's rounded out of a cell still protects it, and a whole one may touch"
     with scenarios {
-  fine = `{"outline": [[2,2],[10.00000000000000000000000000001,5],[2,8]]}`
+  rounded = `{"outline": [[2,2],[10.00000000000000000000000000001,5],[2,8]]}`
   whole = `{"outline": [[30.000,20],[40,20],[40,30],[30,30]]}`
   with_tool(() => {
-    expect write_plan(field_plan([whole_field], [fine, whole])) == warned("  urea: 9 kg\n", [])
+    expect write_plan(field_plan([whole_field], [rounded, whole])) == warned("  urea: 9 kg\n", [])
     expect run_command("show map").stdout.contains("\n111.\n1111\n..11\n")
   })
 }

@@ -33,6 +33,13 @@ spec fn is_between(n: Int, low: Int, high: Int, scale: Int, line: Tramline) -> B
   is_more(n, low * scale, square_of(line)) and is_less(n, high * scale, square_of(line))
 }
 
+// Whether any of the coordinates isn't a whole centimetre.
+pub spec fn is_rounded(corners: [Spot]) -> Bool {
+  any spot in corners {
+    spot.scale > 0 and (spot.x % spot.scale != 0 or spot.y % spot.scale != 0)
+  }
+}
+
 // A strip's corners as they're written, and each one's nearest centimetre. Any fractions can be
 // given one scale, so these share theirs, with each other and with the spot that's asked about.
 pub spec data Drawing { corners: List<Spot>, scale: Int, nearest: List<Point>, is_rounded: Bool }
@@ -102,8 +109,8 @@ pub proof fn no_drawn_sliver_is_missed(
   seen: Strip,
   drawn: Drawing,
   grid: Grid,
-  column: Position,
-  row: Position,
+  column: ColumnOrRow,
+  row: ColumnOrRow,
 ) {
   require is_seen_as(seen, drawn, grid), is_crossed(drawn.corners, grid, column, row, 0)
   claim overlaps(seen, grid.frame(), column, row)
@@ -126,8 +133,8 @@ pub proof fn no_drawn_ground_is_missed(
   drawn: Drawing,
   spot: Spot,
   grid: Grid,
-  column: Position,
-  row: Position,
+  column: ColumnOrRow,
+  row: ColumnOrRow,
 ) {
   require is_seen_as(seen, drawn, grid), spot.scale == drawn.scale
   require is_wound_around(spot, drawn.corners), lies_in(spot, grid, column, row, 0)
@@ -155,8 +162,8 @@ pub proof fn no_clear_cell_is_lost(
   drawn: Drawing,
   spot: Spot,
   grid: Grid,
-  column: Position,
-  row: Position,
+  column: ColumnOrRow,
+  row: ColumnOrRow,
 ) {
   require is_seen_as(seen, drawn, grid), spot.scale == drawn.scale
   require overlaps(seen, grid.frame(), column, row), lies_in(spot, grid, column, row, 0)

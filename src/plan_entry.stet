@@ -6,7 +6,7 @@ import ./numeral { Numeral, Rounded }
 import ./rate_map { BagSize, ProductName }
 import ./rate_table { RateCount, RateStep }
 
-pub type Position = Metres
+pub type TramlineCoordinate = Metres
   where -20_000_000 <= it <= 20_000_000, "must be within 20,000,000 metres of zero"
 
 type CellSide = Metres where 0.01 <= it <= 655.35, "must be 0.01 to 655.35 metres"
@@ -17,7 +17,7 @@ pub type Measure = Numeral
 
 pub type Corners = List<(Measure, Measure)>
 
-pub type TramlineEntry = List<(Position, Position)>
+pub type TramlineEntry = List<(TramlineCoordinate, TramlineCoordinate)>
   where it.size == 2 and it[0] != it[1], "must be two different points"
 
 // `excluded` has no default, so that a plan can't leave its strips out by accident.

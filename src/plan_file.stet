@@ -6,11 +6,11 @@ import ./advice { Zone }
 import ./exclusion { Drawing, Spot }
 import ./frame { Strip }
 import ./geometry { Edge, Outline }
-import ./grid { Grid }
+import ./grid { Grid, max_cells_across }
 import ./numeral { Ratio, Rounded }
 import ./plan_entry {
-  Corners, Measure, PlanEntry, Position, ProductEntry, StripEntry, TramlineEntry, ZoneEntry,
-  is_rounded, label, nearest_point, rounded,
+  Corners, Measure, PlanEntry, TramlineCoordinate, ProductEntry, StripEntry, TramlineEntry,
+  ZoneEntry, is_rounded, label, nearest_point, rounded,
 }
 import ./plan_warnings
 import ./planner { Job, Plan }
@@ -30,15 +30,15 @@ pub fn read(source: [u8]) -> Reading fails BadPlan {
   line = entry.tramline.map(points => Tramline { a: site(points[0]), b: site(points[1]) })
   drawn = read_zones(entry.zones, entry.products)
   outlines = drawn.map(outline => tramline.view(outline, line))
-  area = Grid.covering(outlines, entry.cell_size.units, line) else fail BadPlan {
-    message: "the zones are more than {grid.max_cells_across} cells across, which is the most that the file holds",
+  grid = Grid.covering(outlines, entry.cell_size.units, line) else fail BadPlan {
+    message: "the zones are more than {max_cells_across} cells across, which is the most that the file holds",
   }
 
-  strips = read_strips(entry.excluded, area)
-  warnings = plan_warnings.find(entry, drawn, strips, area.frame())
+  strips = read_strips(entry.excluded, grid)
+  warnings = plan_warnings.find(entry, drawn, strips, grid.frame())
   turned_to: ProofOnly<Tramline?> = proof_only(line)
   jobs = entry.products.map(product => job_for(product, entry.zones, outlines, turned_to))
-  Reading { plan: Plan { grid: area, rate_count: entry.rate_count, strips, jobs }, warnings }
+  Reading { plan: Plan { grid: grid, rate_count: entry.rate_count, strips, jobs }, warnings }
 }
 
 // The library reads a Numeral as text, so for `true` or `[1]` it would ask the farmer for a string.
@@ -53,7 +53,9 @@ fn explain(error: json.Error) -> Text {
   "{error}"
 }
 
-fn site(point: (Position, Position)) -> Site { Site { east: point.0.units, north: point.1.units } }
+fn site(point: (TramlineCoordinate, TramlineCoordinate)) -> Site {
+  Site { east: point.0.units, north: point.1.units }
+}
 
 fn check_products(products: [ProductEntry]) {
   if not (1 <= products.size <= rate_map.max_products) {
@@ -91,17 +93,17 @@ fn read_zones(zones: [ZoneEntry], products: [ProductEntry]) -> List<Outline> {
   outlines
 }
 
-fn read_strips(strips: [StripEntry], area: Grid) -> List<Strip> {
+fn read_strips(strips: [StripEntry], grid: Grid) -> List<Strip> {
   claim if succeeds {
     result.size == strips.size
-      and every i, strip in strips { is_strip_for(result[i], strip.outline, area) }
+      and every i, strip in strips { is_strip_for(result[i], strip.outline, grid) }
   }
 
   var found = List<Strip>()
   for index, strip in strips {
     place = label("excluded", index, strip.name)
-    outline = tramline.view(read_outline(strip.outline, place), area.tramline())
-    found.push(Strip { outline, margin: area.margin(is_rounded(strip.outline)) })
+    outline = tramline.view(read_outline(strip.outline, place), grid.tramline())
+    found.push(Strip { outline, margin: grid.margin(is_rounded(strip.outline)) })
   }
 
   found

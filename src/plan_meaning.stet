@@ -47,9 +47,9 @@ spec fn is_job_for(job: Job, product: ProductEntry, zones: [ZoneEntry], line: Tr
     }
 }
 
-spec fn is_strip_for(strip: Strip, corners: [(Measure, Measure)], area: Grid) -> Bool {
-  is_seen(strip.outline, corners, area.tramline())
-    and strip.margin == area.margin(any corner in corners { not is_whole(corner) })
+spec fn is_strip_for(strip: Strip, corners: [(Measure, Measure)], grid: Grid) -> Bool {
+  is_seen(strip.outline, corners, grid.tramline())
+    and strip.margin == grid.margin(any corner in corners { not is_whole(corner) })
 }
 
 spec fn is_whole(corner: (Measure, Measure)) -> Bool {

@@ -157,7 +157,7 @@ fn count_demand(advised: [List<Rate>], blocked: [List<Bool>], plan: Plan) -> Lis
   proved require has_shape(advised, plan.grid) and marks_excluded(blocked, plan)
   claim rate_table.is_demand_of(open_advice(advised, plan, plan.grid.rows), result)
 
-  var demand = List.filled(rate_table.rate_count, Size(0))
+  var demand = List.filled(rate_table.possible_rates, Size(0))
   for row in 0..plan.grid.rows {
     for column, rate in advised[row] {
       invariant rate_table.is_demand_of(

@@ -150,7 +150,7 @@ fn Heading.json_field(self) -> Text? {
 }
 
 // The corners are in tenths of a millimetre.
-fn check_fine_strip(corners: [(Int, Int)], size: SmallSize, tramline_field: Str = "") {
+fn check_rounded_strip(corners: [(Int, Int)], size: SmallSize, tramline_field: Str = "") {
   source = """
     \{"cell_size": 0.0{size}, "rate_count": 2, {tramline_field}
      "products": [\{"name": "N", "max_rate": 100, "rate_step": 100}],
@@ -180,7 +180,7 @@ fn check_fine_strip(corners: [(Int, Int)], size: SmallSize, tramline_field: Str 
   }
 }
 
-test "a fine strip protects every cell that it overlaps as it's written, and costs none far off" (
+test "a rounded strip protects every cell that it overlaps as it's written, and costs none far off" (
   heading: Heading,
   triangle: Triangle,
   nudges: [(Nudge, Nudge); 6],
@@ -191,7 +191,7 @@ test "a fine strip protects every cell that it overlaps as it's written, and cos
     (100 * triangle.xs[i / 2] + nudges[i].0, 100 * triangle.ys[i / 2] + nudges[i].1)
   })
 
-  check_fine_strip(corners, size, each(some(""), heading.json_field()) else return)
+  check_rounded_strip(corners, size, each(some(""), heading.json_field()) else return)
 }
 
 type StripShape = plain | spiked | holed
@@ -215,9 +215,9 @@ test "a strip gets a warning exactly if it blocks no cell by itself" (
   size: SmallSize,
 ) {
   tramline_field = each(some(""), heading.json_field()) else return
-  is_fine = each(false, true)
+  is_rounded = each(false, true)
   excluded = strips.map(((triangle, shape, tip, nudge)) => {
-    strip_json(triangle, shape, tip, if is_fine { nudge } else { 0 })
+    strip_json(triangle, shape, tip, if is_rounded { nudge } else { 0 })
   })
 
   source = """
@@ -243,8 +243,8 @@ test "a strip gets a warning exactly if it blocks no cell by itself" (
   expect reading.warnings == warnings
 }
 
-test "a fine strip's spike may be rounded into a sliver" {
-  check_fine_strip([(100, -50), (100, 0), (0, 0), (0, -50), (300, -50)], 1)
+test "a rounded strip's spike may be rounded into a sliver" {
+  check_rounded_strip([(100, -50), (100, 0), (0, 0), (0, -50), (300, -50)], 1)
 }
 
 test "rounding both of a corner's coordinates can't take it out of a diagonal cell" {

@@ -5,7 +5,8 @@ part proofs/rate_table
 
 import ./advice { Rate }
 
-pub const max_rates = 16  // The file holds a place in the table in 4 bits.
+pub const max_rates = 16           // The file holds a place in the table in 4 bits.
+pub const possible_rates = 65_536  // A rate is any whole number below this.
 
 pub type RateCount = Int where 2 <= it <= max_rates
 pub type RateStep = Int where 1 <= it <= 65_535
@@ -40,7 +41,7 @@ pub spec fn distance(rates: [Rate], advised: Int) -> Int {
 
 // The sum of those distances, over all the cells.
 pub spec fn misplaced(rates: [Rate], demand: [Size]) -> Int {
-  misplaced_under(rates, demand, rate_count)
+  misplaced_under(rates, demand, possible_rates)
 }
 
 spec fn misplaced_under(rates: [Rate], demand: [Size], end: Int) -> Int {
@@ -49,15 +50,15 @@ spec fn misplaced_under(rates: [Rate], demand: [Size], end: Int) -> Int {
 }
 
 pub spec fn is_demand_of(cells: [Rate], demand: [Size]) -> Bool {
-  demand.size == rate_count
-    and every rate in 0..rate_count { demand[rate] == cells.count(advised => advised == rate) }
+  demand.size == possible_rates
+    and every rate in 0..possible_rates { demand[rate] == cells.count(advised => advised == rate) }
 }
 
 pub proof fn misplaced_is_a_sum(rates: [Rate], cells: [Rate], demand: [Size]) {
   require is_demand_of(cells, demand)
   claim misplaced(rates, demand) == cells.sum(advised => distance(rates, advised))
 
-  misplaced_under_is_a_sum(rates, cells, demand, rate_count)
+  misplaced_under_is_a_sum(rates, cells, demand, possible_rates)
 }
 
 // Returns the table in rising order. `demand[rate]` is how many cells were advised that rate.
@@ -103,20 +104,18 @@ pub spec fn is_nearest(chosen: Rate, rates: [Rate], advised: Rate) -> Bool {
 // the sum, over some cells, of the distance from the advice to the rate that the cell gets.
 type Search { demand: [Size], permitted: [Rate], cells_below: List<Int>, advice_below: List<Int> }
   claim @permitted.size > 0 and @permitted[0] == 0 and is_rising(@permitted)
-  claim has_totals(@demand, @cells_below, @advice_below, rate_count)
+  claim has_totals(@demand, @cells_below, @advice_below, possible_rates)
 
 // For each permitted rate, the best table of one size that ends with it: its error over the cells
 // that were advised less, and the index of the rate before.
 data Round { errors: List<Int>, previous: List<Size> }
-
-pub const rate_count = 65_536
 
 fn Search.new(demand: [Size], permitted: [Rate]) -> Search {
   proved require permitted.size > 0 and permitted[0] == 0 and is_rising(permitted)
   claim result.demand == demand and result.permitted == permitted
 
   var cells_below: List<Int> = [0], advice_below: List<Int> = [0]
-  for rate in 0..rate_count {
+  for rate in 0..possible_rates {
     cells = demand.get(rate) else 0
     cells_below.push(cells_below[rate] + cells)
     advice_below.push(advice_below[rate] + cells * rate)
@@ -133,19 +132,19 @@ fn Search.shortfall(self, from: Int, to: Int, rate: Rate) -> Int {
 // The error of the cells between two neighbours in a table.
 fn Search.error_between(self, low: Rate, high: Rate) -> Int {
   proved require low <= high
-  claim result == between(@demand, low, high, rate_count)
+  claim result == between(@demand, low, high, possible_rates)
 
   split = (Int(low) + high + 1) / 2
-  proof between_from_totals(@demand, low, split, high, rate_count)
+  proof between_from_totals(@demand, low, split, high, possible_rates)
   @shortfall(low, split, low) - @shortfall(split, high, high)
 }
 
 // The error of the cells above a table's highest rate.
 fn Search.error_above(self, highest: Rate) -> Int {
-  claim result == above(@demand, highest, rate_count)
+  claim result == above(@demand, highest, possible_rates)
 
-  proof above_from_totals(@demand, highest, rate_count)
-  @shortfall(highest, rate_count, highest)
+  proof above_from_totals(@demand, highest, possible_rates)
+  @shortfall(highest, possible_rates, highest)
 }
 
 // Each round allows one more rate. Once that doesn't help, no further one would.
@@ -199,8 +198,8 @@ fn Search.table_ending(self, rounds: [Round], highest: Size) -> List<Rate> {
 
   round = rounds.last() else return [0]
   var rates = @table_ending(rounds[..rounds.size - 1], round.previous[highest])
-  proof nothing_between(@demand, @permitted[highest], rate_count)
-  proof one_more_rate(rates, @permitted[highest], @demand, rate_count)
+  proof nothing_between(@demand, @permitted[highest], possible_rates)
+  proof one_more_rate(rates, @permitted[highest], @demand, possible_rates)
   if round.previous[highest] < highest { rates.push(@permitted[highest]) }
   rates
 }

@@ -53,7 +53,7 @@ pub proof fn strips_cost_no_clear_cell(
       plan.grid,
       column,
       row,
-      exclusion.allowance(plan.grid, is_fine(strip)),
+      exclusion.allowance(plan.grid, exclusion.is_rounded(strip)),
     )
 
   spec corners = entry.excluded[index].outline
@@ -73,10 +73,4 @@ spec fn are_written(spots: [Spot], corners: [(Measure, Measure)], scale: Int) ->
 
 spec fn is_length(n: Int, scale: Int, measure: Measure) -> Bool {
   numeral.length_of(measure) is some(length) and n * length.bottom == length.top * scale
-}
-
-spec fn is_fine(strip: [Spot]) -> Bool {
-  any spot in strip {
-    spot.scale > 0 and (spot.x % spot.scale != 0 or spot.y % spot.scale != 0)
-  }
 }

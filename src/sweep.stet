@@ -3,17 +3,17 @@
 //
 // The edges that the sweep is passing are kept in order from west to east. A corner or a crossing
 // only ends the trapezoids that it touches, so the work is in step with the number of those. The
-// order is decided in whole numbers, and is exact at the level of every corner.
+// order is decided in whole numbers, and is exact at the northing of every corner.
 import ./geometry { Edge, Outline, Point }
 import ./skip_list { SkipList, Slot, head }
 
 // A y that's `part` north of a whole one. Only a crossing has a part, which is from 0 to 1.
-pub data Level { whole: Int, part: F64 = 0.0 }
+pub data Northing { whole: Int, part: F64 = 0.0 }
 
 // Two edges that run northward.
 pub data Sides { west: Edge, east: Edge }
 
-pub data Trapezoid { sides: Sides, bottom: Level, top: Level, outline: Size }
+pub data Trapezoid { sides: Sides, bottom: Northing, top: Northing, outline: Size }
 
 pub fn Trapezoid.height(self) -> F64 {
   F64(@top.whole - @bottom.whole) + (@top.part - @bottom.part)
@@ -24,8 +24,8 @@ pub fn Trapezoid.area(self) -> F64 {
   (@sides.width_at(@bottom) + @sides.width_at(@top)) / 2.0 * @height()
 }
 
-fn Sides.width_at(self, level: Level) -> F64 {
-  (F64(@scaled_width_at(level.whole)) + level.part * F64(@scaled_widening()))
+fn Sides.width_at(self, northing: Northing) -> F64 {
+  (F64(@scaled_width_at(northing.whole)) + northing.part * F64(@scaled_widening()))
     / (F64(rise(@west)) * F64(rise(@east)))
 }
 
@@ -40,12 +40,12 @@ fn Sides.scaled_widening(self) -> i128 {
 }
 
 // Returns where the west side passes the east one, if it does before either ends.
-fn Sides.crossing(self) -> Level? {
+fn Sides.crossing(self) -> Northing? {
   end = min(@west.to.y, @east.to.y)
   if @west.east() <= @east.west() or @scaled_width_at(end) >= 0 { return none }
   start = max(@west.from.y, @east.from.y)
   (width, narrowing) = (@scaled_width_at(start), -@scaled_widening())
-  Level { whole: start + Int(width / narrowing), part: F64(width % narrowing) / F64(narrowing) }
+  Northing { whole: start + Int(width / narrowing), part: F64(width % narrowing) / F64(narrowing) }
 }
 
 fn scaled_x_at(edge: Edge, y: Int) -> i128 {
@@ -65,19 +65,19 @@ data Winding { outline: Size, turns: Int }
 // The ground between a border and the next one to the east.
 data Gap {
   border: Border,
-  since: Level,                  // All that's south of this has been visited.
+  since: Northing,               // All that's south of this has been visited.
   windings: List<Winding> = [],  // The outlines that wind around it, with the latest last.
-  crossing: Level? = none,       // Where the two borders cross.
+  crossing: Northing? = none,    // Where the two borders cross.
 }
 
 // It's out of date unless the slot's gap still has this crossing.
-data Crossing { level: Level, slot: Slot }
+data Crossing { northing: Northing, slot: Slot }
 
 fn is_earlier(a: Crossing, b: Crossing) -> Bool {
-  if a.level.whole == b.level.whole {
-    a.level.part < b.level.part
+  if a.northing.whole == b.northing.whole {
+    a.northing.part < b.northing.part
   } else {
-    a.level.whole < b.level.whole
+    a.northing.whole < b.northing.whole
   }
 }
 
@@ -112,13 +112,13 @@ pub fn Sweep.new<T>(shapes: [T], outline_of: fn(T) -> read Outline) -> Sweep {
   origin = Point { x: 0, y: 0 }
   outside = Gap {
     border: Border { edge: Edge { from: origin, to: origin }, outline: 0, turns: 0 },
-    since: Level { whole: 0 },
+    since: Northing { whole: 0 },
   }
 
   Sweep { ahead, ends, order: SkipList(), gaps: [outside], crossings: Heap() }
 }
 
-// Sorting each level by itself is much quicker than sorting the whole list by x as well.
+// Sorting each northing's items by x is much quicker than sorting the whole list by it as well.
 fn sort_nearest_last<T: Plain>(edit items: List<T>, point_of: fn(T) -> Point) {
   items.sort_by_int(item => -point_of(item).y)
   var first = 0
@@ -143,7 +143,7 @@ pub fn Sweep.advance(edit self, limit: Int, visit: fn(Trapezoid)) {
   var slot = head
   loop {
     slot = @order.next(slot) else break
-    @cut(slot, Level { whole: limit }, visit)
+    @cut(slot, Northing { whole: limit }, visit)
   }
 }
 
@@ -154,14 +154,14 @@ fn Sweep.next_corner(self) -> Point? {
 }
 
 fn Sweep.pass_crossings(edit self, limit: Int, visit: fn(Trapezoid)) {
-  while @crossings.peek() is some(next) and next.level.whole < limit {
-    Crossing { level, slot } = copy next
+  while @crossings.peek() is some(next) and next.northing.whole < limit {
+    Crossing { northing, slot } = copy next
     @crossings.pop(is_earlier)
-    if @gaps[slot].crossing != level { continue }
+    if @gaps[slot].crossing != northing { continue }
 
     west = @order.previous(slot)
     east = @order.next(slot) else panic("a gap that has a crossing has two borders")
-    for changed in [west, slot, east] { @cut(changed, level, visit) }
+    for changed in [west, slot, east] { @cut(changed, northing, visit) }
     (@gaps[slot].border, @gaps[east].border) = (@gaps[east].border, @gaps[slot].border)
     @wind(slot)
     swap(edit @gaps[slot].windings, edit @windings)
@@ -179,7 +179,7 @@ fn Sweep.go_east(edit self, from: Slot, corner: Point, visit: fn(Trapezoid)) -> 
       return @order.last_where(other => @gaps[other].border.is_west_of(corner))
     }
 
-    @cut(slot, Level { whole: corner.y }, visit)
+    @cut(slot, Northing { whole: corner.y }, visit)
     swap(edit @gaps[slot].windings, edit @windings)
     reached = slot
   }
@@ -190,13 +190,13 @@ fn Sweep.go_east(edit self, from: Slot, corner: Point, visit: fn(Trapezoid)) -> 
 // Takes out the borders that reach the corner, which come just after `west`, and puts in those that
 // go on north from it. Returns the slot of the gap that's east of them.
 fn Sweep.pass_corner(edit self, corner: Point, west: Slot, visit: fn(Trapezoid)) -> Slot {
-  level = Level { whole: corner.y }
-  @cut(west, level, visit)
+  northing = Northing { whole: corner.y }
+  @cut(west, northing, visit)
   @fan.clear()
   var last = west, arriving = 0
   while @order.next(last) is some(slot)
       and @gaps[slot].border.edge.side_of(corner.x, corner.y) == 0 {
-    @cut(slot, level, visit)
+    @cut(slot, northing, visit)
     @gaps[slot].crossing = none
     if @gaps[slot].border.edge.to != corner { @fan.push(@gaps[slot].border) }
     (last, arriving) = (slot, arriving + 1)
@@ -209,14 +209,14 @@ fn Sweep.pass_corner(edit self, corner: Point, west: Slot, visit: fn(Trapezoid))
   }
 
   @fan.sort_with((a, b) => Sides { west: a.edge, east: b.edge }.scaled_widening() > 0)
-  last = @lay_fan(west, arriving, level)
+  last = @lay_fan(west, arriving, northing)
   @watch(west)
   if last != west { @watch(last) }
   last
 }
 
 // Puts the fan's borders in place of this many that follow `west`, and returns the last one's slot.
-fn Sweep.lay_fan(edit self, west: Slot, replaced: Int, level: Level) -> Slot {
+fn Sweep.lay_fan(edit self, west: Slot, replaced: Int, northing: Northing) -> Slot {
   for _ in @fan.size..replaced {
     @order.remove(@order.next(west) else panic("it was counted"))
   }
@@ -229,8 +229,8 @@ fn Sweep.lay_fan(edit self, west: Slot, replaced: Int, level: Level) -> Slot {
       @order.add_after(slot)
     }
 
-    if slot == @gaps.size { @gaps.push(Gap { border: @fan[i], since: level }) }
-    (@gaps[slot].border, @gaps[slot].since) = (@fan[i], level)
+    if slot == @gaps.size { @gaps.push(Gap { border: @fan[i], since: northing }) }
+    (@gaps[slot].border, @gaps[slot].since) = (@fan[i], northing)
     @wind(slot)
     swap(edit @gaps[slot].windings, edit @windings)
   }
@@ -238,8 +238,8 @@ fn Sweep.lay_fan(edit self, west: Slot, replaced: Int, level: Level) -> Slot {
   slot
 }
 
-// Ends the gap's trapezoid at this level, and starts another.
-fn Sweep.cut(edit self, slot: Slot, top: Level, visit: fn(Trapezoid)) {
+// Ends the gap's trapezoid at this northing, and starts another.
+fn Sweep.cut(edit self, slot: Slot, top: Northing, visit: fn(Trapezoid)) {
   bottom = replace(edit @gaps[slot].since, top)
   if bottom == top { return }
   latest = @gaps[slot].windings.last() else return
@@ -259,7 +259,9 @@ fn Sweep.sides_of(self, slot: Slot) -> Sides? {
 // Looks for a crossing of the gap's borders, once either has changed.
 fn Sweep.watch(edit self, slot: Slot) {
   @gaps[slot].crossing = @sides_of(slot)?.crossing()
-  if @gaps[slot].crossing is some(level) { @crossings.push(Crossing { level, slot }, is_earlier) }
+  if @gaps[slot].crossing is some(northing) {
+    @crossings.push(Crossing { northing, slot }, is_earlier)
+  }
 }
 
 // Works out the gap's windings in the scratch list, from those of the gap to its west.

@@ -9,8 +9,8 @@ part of exclusion
 
 spec fn image(spot: Spot, line: Tramline) -> Spot {
   Spot {
-    x: 10 * fine * ahead(spot.x, spot.y, spot.scale, line),
-    y: 10 * fine * left(spot.x, spot.y, spot.scale, line),
+    x: 10 * length_scale * ahead(spot.x, spot.y, spot.scale, line),
+    y: 10 * length_scale * left(spot.x, spot.y, spot.scale, line),
     scale: spot.scale * length_of(line),
   }
 }
@@ -60,7 +60,13 @@ spec fn is_trace(seen: Edge, drawn: Stroke, line: Tramline?, margin: Int) -> Boo
 
 // ## Cells and edges
 
-proof fn cell_is_framed(spot: Spot, is_rounded: Bool, grid: Grid, column: Position, row: Position) {
+proof fn cell_is_framed(
+  spot: Spot,
+  is_rounded: Bool,
+  grid: Grid,
+  column: ColumnOrRow,
+  row: ColumnOrRow,
+) {
   spec margin = grid.margin(is_rounded)
   spec cell = cell_at(grid.frame(), column, row, margin)
   spec exact = framed(spot, grid.tramline())
@@ -82,8 +88,8 @@ proof fn turned_cell_is_framed(
   is_rounded: Bool,
   grid: Grid,
   line: Tramline,
-  column: Position,
-  row: Position,
+  column: ColumnOrRow,
+  row: ColumnOrRow,
 ) {
   spec margin = grid.margin(is_rounded)
   spec cell = cell_at(grid.frame(), column, row, margin)
@@ -108,8 +114,8 @@ proof fn turned_cell_has_sides(
   spot: Spot,
   grid: Grid,
   line: Tramline,
-  column: Position,
-  row: Position,
+  column: ColumnOrRow,
+  row: ColumnOrRow,
   margin: Margin,
   extra: Int,
 ) {
@@ -146,10 +152,10 @@ proof fn sides_are_framed(
 
   claim unit > 0
   claim if is_between(n, low + margin, high - margin, scale, line) {
-    8 * low * unit + depth < 8 * n * fine < 8 * high * unit - depth
+    8 * low * unit + depth < 8 * n * length_scale < 8 * high * unit - depth
   }
 
-  claim if 8 * low * unit - depth < 8 * n * fine < 8 * high * unit + depth {
+  claim if 8 * low * unit - depth < 8 * n * length_scale < 8 * high * unit + depth {
     is_between(n, low + inset, high - inset, scale, line)
   }
 
@@ -184,19 +190,19 @@ proof fn rounding_moves_image(nearest: Point, drawn: Spot, line: Tramline) {
 }
 
 proof fn sides_outrun_length(line: Tramline) {
-  claim 2 * fine * (line.east().abs() + line.north().abs()) <= 3 * length_of(line)
+  claim 2 * length_scale * (line.east().abs() + line.north().abs()) <= 3 * length_of(line)
 
   spec both = line.east().abs() + line.north().abs()
   spec length = length_of(line)
   prove both * both <= 2 * square_of(line)
   prove 8 * (length + 1) * (length + 1) <= 9 * length * length
-  prove (2 * fine * both) * (2 * fine * both) <= (3 * length) * (3 * length)
+  prove (2 * length_scale * both) * (2 * length_scale * both) <= (3 * length) * (3 * length)
 }
 
 proof fn halves_add_up(x: Int, y: Int, east: Int, north: Int, scale: Int, length: Int) {
   require -scale <= 2 * x <= scale, -scale <= 2 * y <= scale
-  require 2 * fine * (east.abs() + north.abs()) <= 3 * length
-  claim -3 * scale * length <= 4 * fine * (x * east + y * north) <= 3 * scale * length
+  require 2 * length_scale * (east.abs() + north.abs()) <= 3 * length
+  claim -3 * scale * length <= 4 * length_scale * (x * east + y * north) <= 3 * scale * length
 
   // Each half counts by how far the line goes that way.
   error_scales(2 * x, scale, east.abs())
@@ -214,12 +220,12 @@ proof fn corner_is_near_image(seen: Point, drawn: Point, scale: Int, line: Traml
   spec error = 3 * doubt(line) * length_of(line)
   tramline.corner_is_near(seen, drawn, line)
   error_scales(
-    4 * (10 * ahead(drawn.x, drawn.y, 1, line) * fine - seen.x * length_of(line)),
+    4 * (10 * ahead(drawn.x, drawn.y, 1, line) * length_scale - seen.x * length_of(line)),
     error,
     scale,
   )
   error_scales(
-    4 * (10 * left(drawn.x, drawn.y, 1, line) * fine - seen.y * length_of(line)),
+    4 * (10 * left(drawn.x, drawn.y, 1, line) * length_scale - seen.y * length_of(line)),
     error,
     scale,
   )
@@ -276,8 +282,8 @@ proof fn drawn_slivers_are_found(
   drawn: Stroke,
   is_rounded: Bool,
   grid: Grid,
-  column: Position,
-  row: Position,
+  column: ColumnOrRow,
+  row: ColumnOrRow,
 ) {
   spec margin = grid.margin(is_rounded)
 
@@ -299,8 +305,8 @@ proof fn drawn_sliver_is_found(
   at: Fraction,
   is_rounded: Bool,
   grid: Grid,
-  column: Position,
-  row: Position,
+  column: ColumnOrRow,
+  row: ColumnOrRow,
 ) {
   spec margin = grid.margin(is_rounded)
   spec cell = cell_at(grid.frame(), column, row, margin)
@@ -340,8 +346,8 @@ proof fn drawn_edge_is_near(
   drawn: Stroke,
   is_rounded: Bool,
   grid: Grid,
-  column: Position,
-  row: Position,
+  column: ColumnOrRow,
+  row: ColumnOrRow,
 ) {
   spec cell = cell_at(grid.frame(), column, row, grid.margin(is_rounded))
   spec extra = allowance(grid, is_rounded)
@@ -367,8 +373,8 @@ proof fn drawn_spot_is_near(
   at: Fraction,
   is_rounded: Bool,
   grid: Grid,
-  column: Position,
-  row: Position,
+  column: ColumnOrRow,
+  row: ColumnOrRow,
 ) {
   spec margin = grid.margin(is_rounded)
   spec cell = cell_at(grid.frame(), column, row, margin)
@@ -429,8 +435,8 @@ proof fn drawn_winding_is_like_centre(
   drawn: Drawing,
   spot: Spot,
   grid: Grid,
-  column: Position,
-  row: Position,
+  column: ColumnOrRow,
+  row: ColumnOrRow,
 ) {
   spec cell = cell_at(grid.frame(), column, row, seen.margin)
   spec edges = seen.outline.edges
@@ -531,7 +537,7 @@ proof fn framed_rays_differ_at_ends(
 // ## Swinging the ray from east to the tramline's way
 
 spec fn swung(a: Arrow, way: Arrow) -> Arrow {
-  Arrow { x: 10 * fine * (a.x * way.x + a.y * way.y), y: 10 * fine * cross(way, a) }
+  Arrow { x: 10 * length_scale * (a.x * way.x + a.y * way.y), y: 10 * length_scale * cross(way, a) }
 }
 
 proof fn image_is_swung(spot: Spot, end: Spot, line: Tramline) {
@@ -582,7 +588,7 @@ proof fn swinging_keeps_side(a: Arrow, b: Arrow, way: Arrow) {
   claim (turned > 0) == (cross(a, b) > 0) and (turned < 0) == (cross(a, b) < 0)
 
   spec square = way.x * way.x + way.y * way.y
-  prove turned == 100 * fine * fine * (square * cross(a, b))
+  prove turned == 100 * length_scale * length_scale * (square * cross(a, b))
 }
 
 proof fn level_swing_keeps_signs(a: Arrow, way: Arrow) {

@@ -84,7 +84,7 @@ proof fn one_more_rate(rates: [Rate], next: Rate, demand: [Size], end: Int) {
 }
 
 proof fn misplaced_under_is_a_sum(rates: [Rate], cells: [Rate], demand: [Size], end: Int) {
-  require is_demand_of(cells, demand), 0 <= end <= rate_count
+  require is_demand_of(cells, demand), 0 <= end <= possible_rates
   claim misplaced_under(rates, demand, end)
     == cells.sum(advised => if advised < end { distance(rates, advised) } else { 0 })
 
@@ -120,7 +120,7 @@ spec fn Search.fits(self, round: Round) -> Bool {
 }
 
 spec fn Search.cost(self, j: Int, i: Int) -> Int {
-  between(@demand, @permitted.get(j) else 0, @permitted.get(i) else 0, rate_count)
+  between(@demand, @permitted.get(j) else 0, @permitted.get(i) else 0, possible_rates)
 }
 
 // The error below the rate with index i, if the one with index j comes before it.
@@ -165,7 +165,7 @@ proof fn best_never_falls(
         rates[j],
         rates[i],
         rates[middle],
-        rate_count,
+        possible_rates,
       )
     }
   } else {
@@ -176,7 +176,7 @@ proof fn best_never_falls(
         rates[best],
         rates[middle],
         rates[i],
-        rate_count,
+        possible_rates,
       )
     }
   }
@@ -204,7 +204,7 @@ spec fn Search.are_rounds(self, rounds: [Round]) -> Bool {
 // The whole error of the last round's table that ends with index i.
 spec fn Search.total(self, rounds: [Round], i: Int) -> Int {
   below = if rounds.last() is some(round) { round.errors.get(i) else 0 } else { 0 }
-  below + above(@demand, @permitted.get(i) else 0, rate_count)
+  below + above(@demand, @permitted.get(i) else 0, possible_rates)
 }
 
 // Whether no table in any of the rounds has less than this error, and nor has zero alone.
@@ -245,7 +245,7 @@ proof fn table_was_considered(search: Search, rounds: [Round], rates: [Rate], i:
   if search.permitted.find(rates[rounds.size - 1]) is some(j) {
     prove j <= i
     table_was_considered(search, rounds[..rounds.size - 1], lower, j)
-    one_more_rate(lower, search.permitted[i], search.demand, rate_count)
+    one_more_rate(lower, search.permitted[i], search.demand, possible_rates)
   }
 }
 
@@ -264,7 +264,7 @@ proof fn floor_holds(search: Search, rounds: [Round], floor: Int, rates: [Rate])
     table_was_considered(search, rounds, ordered, i)
   }
 
-  more_rates_never_hurt(rates, ordered, search.demand, rate_count)
+  more_rates_never_hurt(rates, ordered, search.demand, possible_rates)
 }
 
 // ## Stopping early
@@ -287,7 +287,7 @@ proof fn more_rates_never_hurt(few: [Rate], more: [Rate], demand: [Size], end: I
 proof fn one_rate_helps_no_cell(search: Search, rounds: [Round], rates: [Rate], rate: Rate) {
   require search.are_rounds(rounds), search.is_floor(misplaced(rates, search.demand), rounds)
   require rounds.size <= max_rates, search.can_offer(rates, rounds.size), search.permitted.has(rate)
-  claim every advised in 0..rate_count {
+  claim every advised in 0..possible_rates {
     cells_at(search.demand, advised) == 0 or distance(rates, advised) <= (rate - advised).abs()
   }
 
@@ -295,7 +295,7 @@ proof fn one_rate_helps_no_cell(search: Search, rounds: [Round], rates: [Rate], 
   prove more.has(0) and more[rates.size] == rate
   prove every each in more { search.permitted.has(each) }
   floor_holds(search, rounds, misplaced(rates, search.demand), more)
-  more_rates_never_hurt(rates, more, search.demand, rate_count)
+  more_rates_never_hurt(rates, more, search.demand, possible_rates)
 }
 
 // A table that no one rate can improve has each cell's nearest permitted rate already.
@@ -307,7 +307,7 @@ proof fn no_table_is_better(search: Search, rounds: [Round], rates: [Rate], othe
   claim misplaced(rates, search.demand) <= misplaced(other, search.demand)
 
   prove every rate in other {
-    every advised in 0..rate_count {
+    every advised in 0..possible_rates {
       cells_at(search.demand, advised) == 0 or distance(rates, advised) <= (rate - advised).abs()
     }
   } by {

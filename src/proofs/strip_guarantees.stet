@@ -6,7 +6,7 @@ spec fn drawing(spots: [Spot], corners: [(Measure, Measure)], scale: Int) -> Dra
     corners: spots,
     scale,
     nearest: corners.map(corner => nearest_point(corner)),
-    is_rounded: is_fine(spots),
+    is_rounded: exclusion.is_rounded(spots),
   }
 }
 
@@ -15,10 +15,10 @@ proof fn strip_is_seen(
   spots: [Spot],
   corners: [(Measure, Measure)],
   scale: Int,
-  area: Grid,
+  grid: Grid,
 ) {
-  require is_strip_for(strip, corners, area), are_written(spots, corners, scale)
-  claim exclusion.is_seen_as(strip, drawing(spots, corners, scale), area)
+  require is_strip_for(strip, corners, grid), are_written(spots, corners, scale)
+  claim exclusion.is_seen_as(strip, drawing(spots, corners, scale), grid)
 
   prove every i, spot in spots {
     is_rounding(rounded(corners[i].0), spot.x, scale)
@@ -28,7 +28,7 @@ proof fn strip_is_seen(
     measure_is_rounded(corners[i].1, spot.y, scale)
   }
 
-  prove (any corner in corners { not is_whole(corner) }) == is_fine(spots)
+  prove (any corner in corners { not is_whole(corner) }) == exclusion.is_rounded(spots)
 }
 
 // n / scale is within half a centimetre, and it's exact just if it's whole.

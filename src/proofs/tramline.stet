@@ -1,7 +1,7 @@
 // The distance from A to B is seldom a fraction, so proofs use one that's very near to it.
 part of tramline
 
-pub const fine = 1 << 56
+pub const length_scale = 1 << 56
 
 spec fn root(n: Int) -> Int {
   claim result >= 0 and if n >= 0 { result * result <= n < (result + 1) * (result + 1) }
@@ -11,20 +11,22 @@ spec fn root(n: Int) -> Int {
   if (below + 1) * (below + 1) <= n { below + 1 } else { below }
 }
 
-// The distance from A to B, times `fine`. It's rounded down if the line slants.
+// The distance from A to B, times `length_scale`. It's rounded down if the line slants.
 pub spec fn length_of(line: Tramline) -> Int {
   opaque
 
-  claim result >= fine
+  claim result >= length_scale
   claim result * result
-    <= square_of(line) * fine * fine
+    <= square_of(line) * length_scale * length_scale
     <= (result + doubt(line)) * (result + doubt(line))
-  claim if not line.is_slanting() { result == fine * (line.east().abs() + line.north().abs()) }
+  claim if not line.is_slanting() {
+    result == length_scale * (line.east().abs() + line.north().abs())
+  }
 
   if line.is_slanting() {
-    root(square_of(line) * fine * fine)
+    root(square_of(line) * length_scale * length_scale)
   } else {
-    fine * (line.east().abs() + line.north().abs())
+    length_scale * (line.east().abs() + line.north().abs())
   }
 }
 
@@ -44,7 +46,7 @@ proof fn square_scales(n: Int, by_: Int) {
 
 // Dividing by the fraction gives the same comparison, unless it's closer than an eighth of a step.
 pub proof fn compare(n: Int, limit: Int, step: Int, line: Tramline) {
-  spec gap = 8 * (n * fine - limit * length_of(line))
+  spec gap = 8 * (n * length_scale - limit * length_of(line))
   spec error = doubt(line) * step * length_of(line)
 
   require step > 0, -(1 << 53) * step <= limit <= (1 << 53) * step
@@ -54,12 +56,12 @@ pub proof fn compare(n: Int, limit: Int, step: Int, line: Tramline) {
 
   spec short = length_of(line)
   spec long = short + doubt(line)
-  spec middle = signed_square(limit) * (square_of(line) * fine * fine)
-  square_scales(n, fine)
+  spec middle = signed_square(limit) * (square_of(line) * length_scale * length_scale)
+  square_scales(n, length_scale)
   square_scales(limit, short)
   square_scales(limit, long)
-  squares_keep_order(n * fine, limit * short)
-  squares_keep_order(n * fine, limit * long)
+  squares_keep_order(n * length_scale, limit * short)
+  squares_keep_order(n * length_scale, limit * long)
   if limit >= 0 {
     prove signed_square(limit * short) <= middle <= signed_square(limit * long)
   } else {
@@ -76,8 +78,8 @@ pub proof fn corner_is_near(seen: Point, drawn: Point, line: Tramline) {
 
   require is_turned(seen, drawn, line)
 
-  claim -error <= 4 * (10 * x * fine - seen.x * length) <= error
-  claim -error <= 4 * (10 * y * fine - seen.y * length) <= error
+  claim -error <= 4 * (10 * x * length_scale - seen.x * length) <= error
+  claim -error <= 4 * (10 * y * length_scale - seen.y * length) <= error
 
   spec east = 10 * (drawn.x - line.a.east)
   spec north = 10 * (drawn.y - line.a.north)
@@ -92,12 +94,12 @@ proof fn nearest_is_near(whole: Offset, n: Int, exact: Int, line: Tramline) {
   require is_nearest(whole, n, square_of(line))
   require line.is_slanting() or n == exact * (line.east().abs() + line.north().abs())
 
-  claim -error <= 4 * (n * fine - whole * length) <= error
+  claim -error <= 4 * (n * length_scale - whole * length) <= error
 
   compare(2 * n, 2 * whole - 1, 1, line)
   compare(2 * n, 2 * whole + 1, 1, line)
   if not line.is_slanting() {
-    prove n * fine == exact * length
+    prove n * length_scale == exact * length
     prove exact == whole
   }
 }
@@ -117,8 +119,10 @@ proof fn corners_stay_apart(edge: Edge, line: Tramline) {
 }
 
 proof fn edge_is_long(edge: Edge, line: Tramline) {
-  spec x = fine * (ahead(edge.to.x, edge.to.y, 1, line) - ahead(edge.from.x, edge.from.y, 1, line))
-  spec y = fine * (left(edge.to.x, edge.to.y, 1, line) - left(edge.from.x, edge.from.y, 1, line))
+  spec x =
+    length_scale * (ahead(edge.to.x, edge.to.y, 1, line) - ahead(edge.from.x, edge.from.y, 1, line))
+  spec y =
+    length_scale * (left(edge.to.x, edge.to.y, 1, line) - left(edge.from.x, edge.from.y, 1, line))
   spec length = length_of(line)
 
   require edge.from != edge.to
@@ -128,7 +132,7 @@ proof fn edge_is_long(edge: Edge, line: Tramline) {
   spec dx = edge.to.x - edge.from.x
   spec dy = edge.to.y - edge.from.y
   prove dx * dx + dy * dy >= 1
-  prove x * x + y * y == (dx * dx + dy * dy) * (square_of(line) * fine * fine)
+  prove x * x + y * y == (dx * dx + dy * dy) * (square_of(line) * length_scale * length_scale)
   half_is_short(x, length)
   half_is_short(y, length)
 }
