@@ -1,4 +1,14 @@
 // What the farmer is guaranteed about a strip, from the digits of her JSON to the cells of the map.
+// These two theorems are the ones to rely on, and on_ground.stet defines their terms. Main claims
+// that they apply to every map that's saved, since it `is_safe` for a plan that the JSON `says`.
+//
+// The rest are steps. From the top down:
+// - proofs/strip_guarantees.stet takes a strip from its digits to a `Drawing`.
+// - proofs/drawing.stet proves the guarantees of a `Drawing`.
+// - proofs/tracing.stet and proofs/on_ground.stet show that the margin makes up for rounding.
+// - proofs/exclusion.stet shows that a cell which no edge enters is wholly in or wholly out.
+//
+// in_frame.stet's theorems aren't steps. They add exactly which cells a strip's margin excludes.
 part of plan_file
 
 // The harm, from one end to the other: fertilizer on a cell of the map that shares some ground with

@@ -144,6 +144,23 @@ proof fn upright_crossing(edge: Edge, spot: Spot) {
 
 // ## A point that shows that an edge passes through a cell
 
+proof fn point_inside_is_found(edge: Edge, step: Int, steps: Int, cell: Cell) {
+  require edge.from != edge.to, 0 <= step <= steps, is_inside(edge, step, steps, cell)
+  claim passes_through(edge, cell)
+
+  spec dx = edge.to.x - edge.from.x
+  spec dy = edge.to.y - edge.from.y
+  spec x = edge.from.x * steps + dx * step
+  spec y = edge.from.y * steps + dy * step
+  prove edge.west() * steps <= x <= edge.east() * steps
+  prove edge.south() * steps <= y <= edge.north() * steps
+
+  // The point is on the edge's line, so each corner's side can be measured from the point. The
+  // corners lie in all four directions from it, so they can't all be on one side.
+  prove edge.side_of(cell.west, cell.south) * steps
+    == dx * (cell.south * steps - y) - dy * (cell.west * steps - x)
+}
+
 // On one axis, an edge is between the cell's sides from `enter / length` of the way along it, until
 // `leave / length`.
 spec data Stretch { enter: Int, leave: Int, length: Int }
@@ -200,6 +217,19 @@ proof fn middle_is_inside(edge: Edge, cell: Cell) {
   spec at = Fraction { step: enter + leave, steps: 2 * x.length * y.length }
   stretch_is_between(edge.from.x, edge.to.x, cell.west, cell.east, at.step, 2 * y.length)
   stretch_is_between(edge.from.y, edge.to.y, cell.south, cell.north, at.step, 2 * x.length)
+}
+
+// ## The edges and the cells that the code skips
+
+proof fn far_edges_are_idle(edges: [Edge], first: Cell, cell: Cell) {
+  require first.south == cell.south, first.north == cell.north, cell.south < cell.north
+
+  spec near = edges.filter(edge => reaches_row(edge, first))
+  claim near.sum(edge => turns_around_centre(edge, cell))
+    == edges.sum(edge => turns_around_centre(edge, cell))
+  claim covers(near, cell) == covers(edges, cell)
+
+  if edges.size > 0 { far_edges_are_idle(edges[..edges.size - 1], first, cell) }
 }
 
 proof fn part_of_clear_cell_is_clear(strip: Outline, whole: Cell, inner: Cell) {

@@ -409,21 +409,8 @@ proof fn finer_is_inside(edge: Edge, at: Fraction, factor: Int, cell: Cell) {
 
 // ## Winding
 
-// The way from a spot to an end of an edge.
-spec data Arrow { x: Int, y: Int }
-
-spec fn arrow(from: Spot, to: Spot) -> Arrow { Arrow { x: to.x - from.x, y: to.y - from.y } }
-spec fn cross(a: Arrow, b: Arrow) -> Int { a.x * b.y - b.x * a.y }
-
 spec fn rises(a: Arrow) -> Int {
   if a.y > 0 { 1 } else { 0 }
-}
-
-// This is `crossing`, for ends that needn't be whole.
-spec fn passing(a: Arrow, b: Arrow) -> Int {
-  if a.y <= 0 < b.y and cross(a, b) > 0 { return 1 }
-  if b.y <= 0 < a.y and cross(a, b) < 0 { return -1 }
-  0
 }
 
 spec fn is_on_edge(a: Arrow, b: Arrow) -> Bool {
