@@ -62,7 +62,13 @@ fn Border.is_west_of(self, point: Point) -> Bool { @edge.side_of(point.x, point.
 
 data Winding { outline: Size, turns: Int }
 
-// The ground between a border and the next one to the east.
+// The ground between a border and the next one to the east. Its windings are those of the gap to
+// its west, changed by its own border.
+//
+// Windings are only out of date while `advance` is going from west to east over one northing's
+// corners, and only east of the slot that it has reached. That happens along an edge that runs east
+// or west, which is no border: its western corner changes the windings as far as its eastern one.
+// `go_east` mends those gaps, so all are up to date again after the last corner.
 data Gap {
   border: Border,
   since: Northing,               // All that's south of this has been visited.
@@ -89,9 +95,6 @@ pub type Sweep {
   // There's one for each slot. The head's is west of everything, and its border is never used.
   gaps: List<Gap>,
   crossings: Heap<Crossing>,
-  // These two are scratch space, which saves making new lists at every corner.
-  fan: List<Border> = [],
-  windings: List<Winding> = [],
 }
 
 // A trapezoid's `outline` is an index into the shapes.
@@ -131,11 +134,14 @@ fn sort_nearest_last<T: Plain>(edit items: List<T>, point_of: fn(T) -> Point) {
 
 // Moves north to the limit, and visits the trapezoids of all the covered ground that it passes.
 pub fn Sweep.advance(edit self, limit: Int, visit: fn(Trapezoid)) {
+  // These are lent out as scratch space, which saves making new lists at every corner.
+  var spare = List<Winding>(), fan = List<Border>()
   while @next_corner() is some(first) and first.y < limit {
     @pass_crossings(first.y, visit)
     var reached = head
     while @next_corner() is some(corner) and corner.y == first.y {
-      reached = @pass_corner(corner, @go_east(reached, corner, visit), visit)
+      west = @go_east(reached, corner, edit spare, visit)
+      reached = @pass_corner(corner, west, edit fan, visit)
     }
   }
 
@@ -163,24 +169,31 @@ fn Sweep.pass_crossings(edit self, limit: Int, visit: fn(Trapezoid)) {
     east = @order.next(slot) else panic("a gap that has a crossing has two borders")
     for changed in [west, slot, east] { @cut(changed, northing, visit) }
     (@gaps[slot].border, @gaps[east].border) = (@gaps[east].border, @gaps[slot].border)
-    @wind(slot)
-    swap(edit @gaps[slot].windings, edit @windings)
+    @update_windings(slot)
     for changed in [west, slot, east] { @watch(changed) }
   }
 }
 
-// Returns the last slot whose border is west of the corner. An edge that runs due east isn't a
-// border, but it changes each gap that it crosses, so those are mended on the way.
-fn Sweep.go_east(edit self, from: Slot, corner: Point, visit: fn(Trapezoid)) -> Slot {
+// Returns the last slot whose border is west of the corner, and brings the windings up to date as
+// far as that. Those at `from` have to be. No border has changed between there and the corner, so
+// if one gap's windings were right already, so are the rest, and they can be skipped.
+fn Sweep.go_east(
+  edit self,
+  from: Slot,
+  corner: Point,
+  edit spare: List<Winding>,
+  visit: fn(Trapezoid),
+) -> Slot {
   var reached = from
   while @order.next(reached) is some(slot) and @gaps[slot].border.is_west_of(corner) {
-    @wind(slot)
-    if @windings == @gaps[slot].windings {
+    wind(edit spare, @gaps[reached].windings, @gaps[slot].border)
+    if spare == @gaps[slot].windings {
       return @order.last_where(other => @gaps[other].border.is_west_of(corner))
     }
 
+    // The ground to the south still goes by the old windings.
     @cut(slot, Northing { whole: corner.y }, visit)
-    swap(edit @gaps[slot].windings, edit @windings)
+    swap(edit @gaps[slot].windings, edit spare)
     reached = slot
   }
 
@@ -189,50 +202,55 @@ fn Sweep.go_east(edit self, from: Slot, corner: Point, visit: fn(Trapezoid)) -> 
 
 // Takes out the borders that reach the corner, which come just after `west`, and puts in those that
 // go on north from it. Returns the slot of the gap that's east of them.
-fn Sweep.pass_corner(edit self, corner: Point, west: Slot, visit: fn(Trapezoid)) -> Slot {
+fn Sweep.pass_corner(
+  edit self,
+  corner: Point,
+  west: Slot,
+  edit fan: List<Border>,
+  visit: fn(Trapezoid),
+) -> Slot {
   northing = Northing { whole: corner.y }
   @cut(west, northing, visit)
-  @fan.clear()
+  fan.clear()
   var last = west, arriving = 0
   while @order.next(last) is some(slot)
       and @gaps[slot].border.edge.side_of(corner.x, corner.y) == 0 {
     @cut(slot, northing, visit)
     @gaps[slot].crossing = none
-    if @gaps[slot].border.edge.to != corner { @fan.push(@gaps[slot].border) }
+    if @gaps[slot].border.edge.to != corner { fan.push(@gaps[slot].border) }
     (last, arriving) = (slot, arriving + 1)
   }
 
   while @ends.last() == corner { _ = @ends.pop() }
   while @ahead.last() is some(border) and border.edge.from == corner {
-    @fan.push(border)
+    fan.push(border)
     _ = @ahead.pop()
   }
 
-  @fan.sort_with((a, b) => Sides { west: a.edge, east: b.edge }.scaled_widening() > 0)
-  last = @lay_fan(west, arriving, northing)
+  fan.sort_with((a, b) => Sides { west: a.edge, east: b.edge }.scaled_widening() > 0)
+  last = @lay_fan(fan, west, arriving, northing)
   @watch(west)
   if last != west { @watch(last) }
   last
 }
 
 // Puts the fan's borders in place of this many that follow `west`, and returns the last one's slot.
-fn Sweep.lay_fan(edit self, west: Slot, replaced: Int, northing: Northing) -> Slot {
-  for _ in @fan.size..replaced {
+fn Sweep.lay_fan(edit self, fan: [Border], west: Slot, replaced: Int, northing: Northing) -> Slot {
+  for _ in fan.size..replaced {
     @order.remove(@order.next(west) else panic("it was counted"))
   }
 
   var slot = west
-  for i in 0..@fan.size {
+  for i, border in fan {
     slot = if i < replaced {
       @order.next(slot) else panic("it was counted")
     } else {
       @order.add_after(slot)
     }
 
-    if slot == @gaps.size { @gaps.push(Gap { border: @fan[i], since: northing }) }
-    (@gaps[slot].border, @gaps[slot].since) = (@fan[i], northing)
-    @wind(slot)
-    swap(edit @gaps[slot].windings, edit @windings)
+    if slot == @gaps.size { @gaps.push(Gap { border, since: northing }) }
+    (@gaps[slot].border, @gaps[slot].since) = (border, northing)
+    @update_windings(slot)
   }
 
   slot
@@ -264,16 +282,21 @@ fn Sweep.watch(edit self, slot: Slot) {
   }
 }
 
-// Works out the gap's windings in the scratch list, from those of the gap to its west.
-fn Sweep.wind(edit self, slot: Slot) {
-  Border { outline, turns, .. } = @gaps[slot].border
-  @windings.clear()
-  @windings.extend(@gaps[@order.previous(slot)].windings)
-  at = @windings.partition_point(winding => winding.outline < outline)
-  if @windings.get(at)?.outline != outline {
-    return @windings.insert(at, Winding { outline, turns })
-  }
+// For a gap whose border has changed. The windings to its west have to be up to date.
+fn Sweep.update_windings(edit self, slot: Slot) {
+  @gaps.edit_two(@order.previous(slot), slot, (west, gap) => {
+    wind(edit gap.windings, west.windings, gap.border)
+  })
+}
 
-  @windings[at].turns += turns
-  if @windings[at].turns == 0 { _ = @windings.remove(at) }
+// Sets `windings` to those on the border's east side, given those on its west.
+fn wind(edit windings: List<Winding>, west: [Winding], border: Border) {
+  Border { outline, turns, .. } = border
+  windings.clear()
+  windings.extend(west)
+  at = windings.partition_point(winding => winding.outline < outline)
+  if windings.get(at)?.outline != outline { return windings.insert(at, Winding { outline, turns }) }
+
+  windings[at].turns += turns
+  if windings[at].turns == 0 { _ = windings.remove(at) }
 }
