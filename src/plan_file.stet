@@ -38,7 +38,7 @@ pub fn read(source: [u8]) -> Reading fails BadPlan {
   warnings = plan_warnings.find(entry, drawn, strips, grid.frame())
   turned_to: ProofOnly<Tramline?> = proof_only(line)
   jobs = entry.products.map(product => job_for(product, entry.zones, outlines, turned_to))
-  Reading { plan: Plan { grid: grid, rate_count: entry.rate_count, strips, jobs }, warnings }
+  Reading { plan: Plan { grid, rate_count: entry.rate_count, strips, jobs }, warnings }
 }
 
 // The library reads a Numeral as text, so for `true` or `[1]` it would ask the farmer for a string.
@@ -81,10 +81,10 @@ fn read_zones(zones: [ZoneEntry], products: [ProductEntry]) -> List<Outline> {
 
   var outlines = List<Outline>()
   for index, zone in zones {
-    place = label("zones", index, zone.name)
-    outlines.push(read_outline(zone.outline, place))
+    outlines.push(read_outline(zone.outline, "zones", index, zone.name))
     for name, _ in zone.rates {
       if not products.any(product => product.name == name) {
+        place = label("zones", index, zone.name)
         fail BadPlan { message: "{place}: {json.quote(name)} isn't among the products" }
       }
     }
@@ -101,8 +101,8 @@ fn read_strips(strips: [StripEntry], grid: Grid) -> List<Strip> {
 
   var found = List<Strip>()
   for index, strip in strips {
-    place = label("excluded", index, strip.name)
-    outline = tramline.view(read_outline(strip.outline, place), grid.tramline())
+    drawn = read_outline(strip.outline, "excluded", index, strip.name)
+    outline = tramline.view(drawn, grid.tramline())
     found.push(Strip { outline, margin: grid.margin(is_rounded(strip.outline)) })
   }
 
@@ -130,10 +130,11 @@ fn job_for(
   job
 }
 
-fn read_outline(corners: Corners, place: Str) -> Outline {
+// The list, the index and the name are for a refusal, so that no label is made unless it's needed.
+fn read_outline(corners: Corners, list: Str, index: Int, name: Text?) -> Outline {
   claim if succeeds { is_drawn(result, corners) }
 
   Outline(corners.map(corner => nearest_point(corner))) catch problem {
-    fail BadPlan { message: "{place}: {problem.message}" }
+    fail BadPlan { message: "{label(list, index, name)}: {problem.message}" }
   }
 }

@@ -19,9 +19,11 @@ fn capped_rate_warnings(entry: PlanEntry) -> List<Text> {
   var max_rates = Map<Text, Rate>()
   for product in entry.products { max_rates[product.name] = product.max_rate }
 
+  lowest_max = max_rates.values().min() else panic("a plan has a product")
   var warnings = List<Text>()
   for index, zone in entry.zones {
     for name, rate in zone.rates {
+      if rate <= lowest_max { continue }  // That saves looking up most rates' products.
       max_rate = max_rates.get(name) else panic("a zone only rates the plan's products")
       if rate > max_rate {
         place = label("zones", index, zone.name)
@@ -69,7 +71,11 @@ fn hidden_zone_warnings(entry: PlanEntry, outlines: [Outline]) -> List<Text> {
   var has_hidden_rate = List.filled(entry.zones.size, false)
   for at, product in entry.products {
     rated = zones_rating[at]
-    found = sweeps.get_or_insert_by(rated, () => hiding.find_hidden(rated.map(i => outlines[i])))
+    found = sweeps.get_or_insert_by(rated, () => {
+      if rated.size == outlines.size { return hiding.find_hidden(outlines) }  // That needs no copy.
+      hiding.find_hidden(rated.map(i => outlines[i]))
+    })
+
     for i, index in rated {
       if not found[i] { continue }
       _ = hidden.add((index, product.name))

@@ -284,9 +284,9 @@ fn Sweep.watch(edit self, slot: Slot) {
 
 // For a gap whose border has changed. The windings to its west have to be up to date.
 fn Sweep.update_windings(edit self, slot: Slot) {
-  @gaps.edit_two(@order.previous(slot), slot, (west, gap) => {
-    wind(edit gap.windings, west.windings, gap.border)
-  })
+  var windings = replace(edit @gaps[slot].windings, [])
+  wind(edit windings, @gaps[@order.previous(slot)].windings, @gaps[slot].border)
+  @gaps[slot].windings = windings
 }
 
 // Sets `windings` to those on the border's east side, given those on its west.
