@@ -158,7 +158,7 @@ test "a tramline that's anything but two different points is refused by name" {
   panic("it was accepted")
 }
 
-test "a zone's or a strip's name may still be null" {
+test "a zone's or a strip's name may be null" {
   expect refusal(each(`"hill"`, `"ditch"`), "null") == "accepted"
 }
 
@@ -175,7 +175,7 @@ test "the tramline has no say in which outlines are accepted, or which zones are
   expect reading.warnings == [`zones[0] "hill": later zones hide its rate for urea`]
 }
 
-test "a strip is outside a turned grid if it's to one side of that, wherever north is" {
+test "whether a strip misses a turned grid goes by its cells, and not by north and east" {
   // The grid is a diamond, and these are beyond its north-west side and in its southern corner.
   diamond = with_tramline("[[0, 0], [1, 1]]")
   expect read(diamond.replace("[[0, 1], [1, 1], [1, 2]]", "[[-4, 6], [0, 10], [-4, 10]]")).warnings

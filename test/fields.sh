@@ -40,7 +40,8 @@ plan() {
     }' > plan.json
 }
 
-# The orders and checksums are those that the first, plainer sweep gave.
+# Checks the order for each product, and the file's checksum and size. No model is quick enough for
+# these fields, so the numbers are ones that two different ways of working out the advice agreed on.
 expect_map() {
   "$PROGRAM" write plan.json map > printed 2>&1
   printf 'Order\n  N: %s kg\n  P: %s kg\n  K: %s kg\n' "$1" "$1" "$1" | cmp - printed

@@ -3,11 +3,7 @@
 set -eu
 
 # The advice is above the maximum, so that there's a warning as well as an order.
-cat > plan.json <<'END'
-{"cell_size": 10, "rate_count": 2, "products": [{"name": "urea", "max_rate": 100}],
- "zones": [{"rates": {"urea": 125}, "outline": [[0, 0], [40, 0], [40, 10], [0, 10]]}],
- "excluded": []}
-END
+cp "$(dirname "$0")/capped.json" plan.json
 "$PROGRAM" write plan.json map > order 2> warning
 
 write() {

@@ -7,11 +7,7 @@ if ! script -qec true /dev/null < /dev/null > /dev/null 2>&1; then
   exit 0
 fi
 
-cat > plan.json <<'END'
-{"cell_size": 10, "rate_count": 2, "products": [{"name": "urea", "max_rate": 100}],
- "zones": [{"rates": {"urea": 125}, "outline": [[0, 0], [40, 0], [40, 10], [0, 10]]}],
- "excluded": []}
-END
+cp "$(dirname "$0")/capped.json" plan.json
 echo "ratemap: the map would be mixed up with what's printed" > refusal
 
 # Runs `write` on a new terminal, with these words after the plan. `printed` gets all that it says.

@@ -9,7 +9,8 @@ const urea_and_potash = `{"name": "urea", "max_rate": 200}, {"name": "potash", "
 
 const protects_nothing = "it's outside the grid, so it protects nothing"
 
-test "the old warnings come first, then hidden zones, and then products" with scenarios {
+test "capped rates come first, then idle strips, hidden zones and products that get nothing"
+    with scenarios {
   zones = [wet_hollow.replace(": 0", ": 250"), whole_field.replace("100", "0")]
   strip = `{"outline": [[50,0],[60,0],[60,10]]}`
   with_tool(() => {
