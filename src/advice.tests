@@ -1,5 +1,5 @@
 import ./grid { Grid }
-import ./shapes { outline, rectangle }
+import ./shapes { Triangle, outline, rectangle }
 
 fn frame_for(outlines: [Outline], cell_size: Int) -> Frame? {
   Grid.covering(outlines, cell_size).map(grid => grid.frame())
@@ -102,17 +102,7 @@ test "thousands of slanting slivers still give exactly a half" (
   expect advice_for(zones, size)[0][column] == (Int(rate) + 1) / 2
 }
 
-type Small = Int where 0 <= it <= 12
 type SmallSize = Int where 1 <= it <= 7
-data Triangle { xs: [Small; 3], ys: [Small; 3], rate: u8 }
-
-fn zones_of(triangles: [Triangle]) -> List<Zone> {
-  triangles.first_items(6).filter_map(triangle => {
-    corners = List.filled_by(3, i => (Int(triangle.xs[i]), Int(triangle.ys[i])))
-    shape = outline(corners) catch _ { return none }
-    Zone { outline: shape, rate: Rate(triangle.rate) * 200 }
-  })
-}
 
 // The rate times the area, in a square, of the convex zones. Each zone adds its own share, and
 // takes away what the earlier ones had where it lies.
@@ -125,33 +115,26 @@ fn plain_total(zones: [Zone], window: shapes.Ring) -> F64 {
     + F64(top.rate) * shapes.ring_area(covered)
 }
 
-test "overlapping triangles agree with plain clipping" (
-  triangles: List<Triangle>,
-  size: SmallSize,
-) {
-  zones = zones_of(triangles)
-  frame = frame_for(zones.map(zone => zone.outline), size) else return
-  for row, rates in advised_rates(zones, frame) {
-    for column, rate in rates {
-      cell = shapes.square(frame.west + column * size, frame.south + row * size, size)
-      expect (plain_total(zones, cell) / F64(size * size) - F64(rate)).abs() < 0.500001
-    }
-  }
-}
-
 // In such small shapes, a mean that's within a billionth of a half is a half.
 fn plain_rounded(mean: F64) -> F64 { (mean + 0.5 + 1e-9).floor() }
 
-test "overlapping triangles at low rates round just as plain clipping does" (
-  triangles: List<Triangle>,
+test "overlapping triangles agree with plain clipping, and at low rates round just as it does" (
+  triangles: List<(Triangle, u8)>,
   size: SmallSize,
 ) {
-  zones = zones_of(triangles).map(zone => Zone { ..zone, rate: zone.rate / 200 })
-  frame = frame_for(zones.map(zone => zone.outline), size) else return
-  for row, rates in advised_rates(zones, frame) {
-    for column, rate in rates {
-      cell = shapes.square(frame.west + column * size, frame.south + row * size, size)
-      expect F64(rate) == plain_rounded(plain_total(zones, cell) / F64(size * size))
+  for scale in [Rate(1), 200] {
+    zones = triangles.first_items(6).filter_map(((triangle, rate)) => {
+      Zone { outline: try triangle.crowded().outline(), rate: Rate(rate) * scale }
+    })
+
+    frame = frame_for(zones.map(zone => zone.outline), size) else return
+    for row, rates in advised_rates(zones, frame) {
+      for column, rate in rates {
+        cell = shapes.square(frame.west + column * size, frame.south + row * size, size)
+        mean = plain_total(zones, cell) / F64(size * size)
+        expect (mean - F64(rate)).abs() < 0.500001
+        if scale == 1 { expect F64(rate) == plain_rounded(mean) }
+      }
     }
   }
 }

@@ -1,4 +1,4 @@
-import ./shapes { outline, rectangle }
+import ./shapes { Triangle, outline, rectangle }
 
 test "a zone is hidden by later ones, alone or together, and never by earlier ones" {
   (hollow, field) = (rectangle(10, 10, 30, 20), rectangle(0, 0, 40, 30))
@@ -56,9 +56,6 @@ test "a sliver of half a square centimetre is measured as well, however long and
   expect (areas_showing([sliver, above, below])[0] - 0.5).abs() < 1e-8
 }
 
-type Small = Int where 0 <= it <= 12
-data Triangle { xs: [Small; 3], ys: [Small; 3] }
-
 // The area of the ring that none of the convex outlines covers.
 fn plain_uncovered(ring: shapes.Ring, covers: [Outline]) -> F64 {
   top = covers.last() else return shapes.ring_area(ring)
@@ -73,11 +70,7 @@ test "overlapping triangles agree with plain clipping, even when they're sheared
   lean: Lean,
   shift: Shift,
 ) {
-  drawn = triangles.filter_map(triangle => {
-    outline(List.filled_by(3, i => (Int(triangle.xs[i]), Int(triangle.ys[i])))) catch _ {
-      return none
-    }
-  })
+  drawn = triangles.filter_map(triangle => triangle.crowded().outline())
 
   // Shearing keeps every area.
   sheared = drawn.map(shape => {

@@ -1,6 +1,6 @@
 import decimal
 import ./plan_file
-import ./shapes { Ring, rectangle }
+import ./shapes { Near, Ring, Triangle, rectangle }
 import ./tramline { Tramline }
 import ./geometry { Outline }
 
@@ -54,13 +54,7 @@ test "a cell that was advised nothing gets nothing" {
 
 // The model of a turned grid leaves the outlines where they're drawn, and lays each cell on the
 // ground with sines and cosines. The cells are tiny, so that slivers and rounding matter.
-type Near = Int where -12 <= it <= 12
 type SmallSize = Int where 1 <= it <= 7
-data Triangle { xs: [Near; 3], ys: [Near; 3] }
-
-fn Triangle.outline(self) -> Outline? {
-  shapes.outline(List.filled_by(3, i => (Int(@xs[i]), Int(@ys[i])))) catch _ { return none }
-}
 
 // A may be 100 m away. Half of the lines run due north, south, east or west.
 data Heading { a: (Near, Near), way: (Near, Near), is_far: Bool, is_due: Bool }

@@ -1,4 +1,5 @@
 // Outlines and places for the tests of other modules.
+import arrays
 import ./geometry { Outline, Point }
 import ./grid { Block, Place }
 import ./tramline { Site, Tramline }
@@ -19,6 +20,20 @@ pub fn outline(corners: [(Int, Int)]) -> Outline {
 
 pub fn rectangle(west: Int, south: Int, east: Int, north: Int) -> Outline {
   outline([(west, south), (east, south), (east, north), (west, north)])
+}
+
+// With so few places, the corners and edges of generated triangles often fall together.
+pub type Near = Int where -12 <= it <= 12
+pub data Triangle { xs: [Near; 3], ys: [Near; 3] }
+
+// It's none if the corners are in a line.
+pub fn Triangle.outline(self) -> Outline? {
+  outline(List.filled_by(3, i => (Int(@xs[i]), Int(@ys[i])))) catch _ { return none }
+}
+
+// Folds the corners into the square from 0 to 12, where triangles overlap more often.
+pub fn Triangle.crowded(self) -> Triangle {
+  Triangle { xs: arrays.map(@xs, x => Near(x.abs())), ys: arrays.map(@ys, y => Near(y.abs())) }
 }
 
 // The rest is a plain model of areas, which cuts a ring of corners along straight lines.
