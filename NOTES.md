@@ -19,7 +19,7 @@ None.
 
 ## Other rules
 - A cell that hangs over the field's edge is advised less than its zone's rate. It may still get the full rate, if that's the nearest in the table.
-- A strip excludes each cell that it shares any sliver with, or that one of its spikes or links passes through. One that only shares a side or a corner is excluded just if the strip has a margin. That's a centimetre all around if any of the strip's own coordinates isn't a whole centimetre, and a millimetre more if the tramline slants. No margin is added for drift, so that has to be drawn into the strip.
+- A strip excludes each cell that one of its spikes or links passes through, though they share no area. A cell that only shares a side or a corner is excluded just if the strip has a margin. That's a centimetre all around if any of the strip's own coordinates isn't a whole centimetre, and a millimetre more if the tramline slants. No margin is added for drift, so that has to be drawn into the strip.
 - An outline may touch itself, and all the ground that it winds around is inside. It may go there and back along a line, as a spike or to reach a hole or another part. If such a line closes a loop and has no inside ground on either hand, the outline is refused for going around and back again, unless it also crosses itself, which is then the reason given.
 - With a slanting tramline, a zone's corner that's 1 mm into a row adds that row to the grid. A zone that comes out with no width, on the line between two rows or columns, is given the one to the driver's left or ahead.
 - Excluded cells have no say in the choice of the table. The text map shows them like any others that get zero, since the file doesn't tell them apart.

@@ -52,7 +52,27 @@ pub fn field_plan(
 pub const whole_field =
   `{"name": "field", "rates": {"urea": 100}, "outline": [[0,0],[40,0],[40,30],[0,30]]}`
 
-test "the README's example" with scenarios {
+const readme: Str = embed "../README.md"
+const paddock: Str = embed "../examples/paddock.json"
+
+fn is_in_readme(text: Str) -> Bool {
+  block = text.lines().map(line => if line.is_empty() { "\n" } else { "    {line}\n" }).join("")
+  readme.contains("\n\n{block}\n")
+}
+
+test "the README's first map runs as it's shown" with scenarios {
+  expect is_in_readme(paddock)
+  with_tool(() => {
+    write_file("examples/paddock.json", paddock)
+    write_file("tmp/main", "")
+    for command in ["write examples/paddock.json tmp/paddock.frm", "show tmp/paddock.frm"] {
+      run = run_command(command)
+      expect run.exit_code == 0 and is_in_readme("$ tmp/main {command}\n{run.stderr}{run.stdout}")
+    }
+  })
+}
+
+test "the wheat example" with scenarios {
   // Urea: (47 × 90 + 135 × 150 + 43 × 200) kg/ha on 0.0144 ha is 476.352 kg.
   // Potash: (176 × 60 + 6 × 86 + 43 × 110) kg/ha on 0.0144 ha is 227.6064 kg.
   order = "Order\n  urea: 20 bags of 25 kg (500 kg)\n  potash: 228 kg\n"
