@@ -1,5 +1,4 @@
 // Outlines and places for the tests of other modules.
-import arrays
 import ./geometry { Outline, Point }
 import ./grid { Block, Place }
 import ./tramline { Site, Tramline }
@@ -33,7 +32,9 @@ pub fn Triangle.outline(self) -> Outline? {
 
 // Folds the corners into the square from 0 to 12, where triangles overlap more often.
 pub fn Triangle.crowded(self) -> Triangle {
-  Triangle { xs: arrays.map(@xs, x => Near(x.abs())), ys: arrays.map(@ys, y => Near(y.abs())) }
+  var folded = copy self
+  for i in 0..3 { (folded.xs[i], folded.ys[i]) = (@xs[i].abs(), @ys[i].abs()) }
+  folded
 }
 
 // The rest is a plain model of areas, which cuts a ring of corners along straight lines.
