@@ -10,7 +10,7 @@ import ./frame { Frame, Margin, Strip }
 import ./geometry { Edge, Outline, Point }
 import ./grid { Grid }
 import ./tramline {
-  Tramline, ahead, doubt, length_scale, is_less, is_more, left, length_of, square_of,
+  Tramline, ahead, doubt, is_less, is_more, left, length_of, length_scale, square_of,
 }
 
 type ColumnOrRow = Int where 0 <= it < grid.max_cells_across

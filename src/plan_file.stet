@@ -9,7 +9,7 @@ import ./geometry { Edge, Outline }
 import ./grid { Grid, max_cells_across }
 import ./numeral { Ratio, Rounded }
 import ./plan_entry {
-  Corners, Measure, PlanEntry, TramlineCoordinate, ProductEntry, StripEntry, TramlineEntry,
+  Corners, Measure, PlanEntry, ProductEntry, StripEntry, TramlineCoordinate, TramlineEntry,
   ZoneEntry, is_rounded, label, nearest_point, rounded,
 }
 import ./plan_warnings
